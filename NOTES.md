@@ -1,0 +1,16 @@
+# Notes
+
+## Open questions about the spec
+- **May uploads use promised time that playback turned out not to need?** The spec says that copying "never takes time that a round has promised", so they don't. They get the round less the whole promise, and so they wait while playback has booked nearly all of it.
+- **Is "background copying" anything besides staff uploads?** It's taken to mean uploads. There's no copy from one file to another.
+- **Must files outlast the program?** The disk is simulated and the spec names no restart, so its sectors and the list of files are kept in memory only.
+- **How small is a "small" buffer, and which files are "demanding"?** Two rounds of the stream's data, and files of 500,000 bytes a second or more. The round and that rate are both settings.
+
+## Rules that must always hold
+1. Once my playback is admitted, it never runs dry while the disk keeps to its stated timing.
+2. I get a film together with every accessibility track that I asked for, in step, or I get none of them and nothing changes.
+3. An upload never takes time that the round has promised to playback.
+4. What I play is exactly what was uploaded, whatever else is stored or removed.
+5. A stream's buffer holds no more than two rounds of its data, each rounded up to a sector.
+6. A file is stored in runs long enough that a round reads it with one seek, and a demanding file gets the outermost room that's free.
+7. I'm refused only if the worst case really doesn't fit in a round.
