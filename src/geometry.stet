@@ -1,0 +1,136 @@
+// A disk's shape, and its stated timing: the longest that a read or a write can take.
+//
+// Tracks are numbered from the outer edge, and grouped into zones. The platter turns at one speed,
+// so a zone with more sectors on each track is faster. Times are in microseconds.
+
+pub const sector_size = 512
+
+// These two limits keep the arithmetic on times within 64 bits. The first is 512 TiB.
+const max_sectors = 1 << 40
+type Delay = Int where 0 <= it <= 1_000_000
+
+pub type Sectors = Int where 0 <= it <= max_sectors
+pub type Count = Int where 1 <= it <= max_sectors
+
+pub data ZoneModel { tracks: Int, sectors_per_track: Int }
+
+// A disk's data sheet.
+pub data DiskModel {
+  zones: List<ZoneModel>,  // From the outer edge inward.
+  rotation: Duration,  // One turn of the platter.
+  settle: Duration,  // What any seek costs, however short.
+  stroke: Duration,  // What crossing all the tracks adds to that. A shorter seek pays its part.
+  track_switch: Duration,  // Moving on to the next track in the middle of a transfer.
+}
+
+pub type BadModel = no_zones | empty_zone(Size) | faster_inside(Size) | too_large | bad_timing
+
+pub BadModel is Shown {
+  fn text(self) -> Text {
+    match self {
+      :no_zones => "the disk has no zones"
+      :empty_zone(index) => "zone {index} has no sectors"
+      :faster_inside(index) => "zone {index} has longer tracks than the zone outside it"
+      :too_large => "the disk is larger than 512 TiB"
+      :bad_timing => "each of the disk's times must be from 0 to 1s, and its rotation above 0"
+    }
+  }
+}
+
+pub data Zone {
+  first_sector: Sectors,
+  first_track: Sectors,
+  tracks: Count,
+  sectors_per_track: Count,
+}
+
+pub fn Zone.sectors(self) -> Int { @tracks * @sectors_per_track }
+
+// The most times that `count` sectors in a row can pass from one track to the next.
+fn Zone.most_switches(self, count: Count) -> Sectors { (count - 1).ceil_div(@sectors_per_track) }
+
+// Sectors in a row within one zone, which the disk transfers after a single seek. The offset is
+// from the start of the zone.
+pub data Span { zone: Zone, offset: Sectors, count: Count }
+
+pub fn Span.first_sector(self) -> Int { @zone.first_sector + @offset }
+
+pub fn Span.first_track(self) -> Int { @zone.first_track + @offset / @zone.sectors_per_track }
+
+pub fn Span.last_track(self) -> Int {
+  @zone.first_track + (@offset + @count - 1) / @zone.sectors_per_track
+}
+
+pub data Timing {
+  tracks: Count,
+  rotation: Delay,
+  settle: Delay,
+  stroke: Delay,
+  track_switch: Delay,
+} where rotation > 0
+
+// How long the arm takes to travel to a track from the outer edge. A seek travels the difference
+// between two of these.
+pub fn Timing.depth(self, track: Int) -> Int {
+  require 0 <= track < @tracks
+  claim 0 <= result <= @stroke
+
+  track * @stroke / @tracks
+}
+
+pub fn Timing.seek_time(self, from_track: Int, to_track: Int) -> Int {
+  @settle + (@depth(to_track) - @depth(from_track)).abs()
+}
+
+// How long `count` sectors take to pass under the head.
+pub fn Timing.passing_time(self, zone: Zone, count: Count) -> Int {
+  (count * @rotation).ceil_div(zone.sectors_per_track)
+}
+
+// The longest that a transfer takes once the arm has arrived. It may just have missed its first
+// sector, and then waits for a whole turn.
+fn Timing.worst_transfer(self, zone: Zone, count: Count) -> Int {
+  @rotation + @passing_time(zone, count) + zone.most_switches(count) * @track_switch
+}
+
+// The stated timing: the longest that the disk takes to read or write a span.
+pub fn Timing.worst_time(self, from_track: Int, span: Span) -> Int {
+  @seek_time(from_track, span.first_track()) + @worst_transfer(span.zone, span.count)
+}
+
+pub type Geometry { pub readonly timing: Timing, pub readonly zones: List<Zone> }
+
+pub fn Geometry.new(model: DiskModel) -> Geometry fails BadModel {
+  var zones = List<Zone>(), sectors: Sectors = 0, tracks: Sectors = 0
+  for index, zone in model.zones {
+    if zone.tracks < 1 or zone.sectors_per_track < 1 { fail :empty_zone(index) }
+    if zone.tracks > (max_sectors - sectors) / zone.sectors_per_track { fail :too_large }
+    if zones.last() is some(outer) and zone.sectors_per_track > outer.sectors_per_track {
+      fail :faster_inside(index)
+    }
+
+    zones.push(Zone {
+      first_sector: sectors,
+      first_track: tracks,
+      tracks: zone.tracks,
+      sectors_per_track: zone.sectors_per_track,
+    })
+
+    sectors += zone.tracks * zone.sectors_per_track
+    tracks += zone.tracks
+  }
+
+  if tracks == 0 { fail :no_zones }
+  if model.rotation <= 0s { fail :bad_timing }
+  timing = Timing {
+    tracks,
+    rotation: delay(model.rotation),
+    settle: delay(model.settle),
+    stroke: delay(model.stroke),
+    track_switch: delay(model.track_switch),
+  }
+
+  Geometry { timing, zones }
+}
+
+fn delay(time: Duration) -> Delay fails BadModel { Delay.of(time.micros()) else fail :bad_timing }
