@@ -6,7 +6,7 @@
 pub const sector_size = 512
 
 // These two limits keep the arithmetic on times within 64 bits. The first is 512 TiB.
-const max_sectors = 1 << 40
+pub const max_sectors = 1 << 40
 type Delay = Int where 0 <= it <= 1_000_000
 
 pub type Sectors = Int where 0 <= it <= max_sectors

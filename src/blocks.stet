@@ -1,0 +1,50 @@
+// Cuts a file into blocks, each of which is what its player uses in one round.
+//
+// A round seldom plays a whole number of bytes, so blocks can differ by one. That keeps every file
+// at exactly its rate, and a film in step with its tracks however long it runs. On the disk, each
+// block is padded to the same whole number of sectors.
+
+import ./geometry { Count, max_sectors, sector_size }
+
+const second = 1_000_000
+
+pub type FileSize = Int where 1 <= it <= max_sectors * sector_size
+pub type Rate = Int where it >= 1                             // In bytes a second.
+pub type RoundLength = Int where 1000 <= it <= 3600 * second  // In microseconds.
+
+pub data Blocks { size: FileSize, rate: Rate, round: RoundLength }
+
+// How many rounds the file plays for.
+pub fn Blocks.count(self) -> Int {
+  claim result >= 1
+
+  Int(divide_up(i128(@size) * second, i128(@rate) * @round))
+}
+
+// Where a block starts in the file. The one after the last starts at the file's end.
+pub fn Blocks.start(self, block: Int) -> Int {
+  require block >= 0
+
+  // The blocks before this one last until its round, and are less than a byte ahead of the player.
+  claim result == @size or result * second >= block * @round * @rate
+  claim (result - 1) * second < block * @round * @rate
+  claim 0 <= result <= @size
+  claim if block >= @count() { result == @size }
+
+  Int(min(divide_up(i128(@rate) * @round * block, second), @size))
+}
+
+// How many sectors each block takes.
+pub fn Blocks.sectors(self) -> Count {
+  // That's a round's data, rounded up to a sector.
+  claim (result - 1) * sector_size * second < @round * @rate
+
+  largest = Int(min(divide_up(i128(@rate) * @round, second), @size))
+  largest.ceil_div(sector_size)
+}
+
+pub proof fn every_block_fits(blocks: Blocks, block: Size) {
+  claim 0 <= blocks.start(block + 1) - blocks.start(block) <= blocks.sectors() * sector_size
+}
+
+fn divide_up(amount: i128, divisor: i128) -> i128 { (amount + divisor - 1) / divisor }
