@@ -98,6 +98,18 @@ pub fn Timing.worst_time(self, from_track: Int, span: Span) -> Int {
   @seek_time(from_track, span.first_track()) + @worst_transfer(span.zone, span.count)
 }
 
+// A round's reads are made from the outer edge inward. So however many there are, the arm crosses
+// the disk at most twice: once to get to the first, and once from there to the last.
+pub fn Timing.sweep_travel(self) -> Int { 2 * @stroke }
+
+// What one read can add to a sweep across the disk, apart from the sweep's own travel. The last
+// term pays for the arm to come back over the read, since the next one may start at the same place.
+pub fn Timing.share(self, zone: Zone, count: Count) -> Int {
+  claim result > 0
+
+  @settle + @worst_transfer(zone, count) + (zone.most_switches(count) * @stroke).ceil_div(@tracks)
+}
+
 pub type Geometry { pub readonly timing: Timing, pub readonly zones: List<Zone> }
 
 pub fn Geometry.new(model: DiskModel) -> Geometry fails BadModel {
