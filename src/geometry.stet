@@ -72,8 +72,7 @@ pub data Timing {
 // How long the arm takes to travel to a track from the outer edge. A seek travels the difference
 // between two of these.
 pub fn Timing.depth(self, track: Int) -> Int {
-  require 0 <= track < @tracks
-  claim 0 <= result <= @stroke
+  claim if 0 <= track < @tracks { 0 <= result <= @stroke }
 
   track * @stroke / @tracks
 }
@@ -108,6 +107,23 @@ pub fn Timing.share(self, zone: Zone, count: Count) -> Int {
   claim result > 0
 
   @settle + @worst_transfer(zone, count) + (zone.most_switches(count) * @stroke).ceil_div(@tracks)
+}
+
+// A share covers a read and the way back to its start. That leaves only the travel to get there.
+pub proof fn share_covers_read(timing: Timing, from_track: Sectors, span: Span) {
+  spec start = timing.depth(span.first_track())
+  spec way_there = (start - timing.depth(from_track)).abs()
+  spec way_back = timing.depth(span.last_track()) - start
+
+  claim way_back >= 0
+  claim timing.worst_time(from_track, span) + way_back
+    <= way_there + timing.share(span.zone, span.count)
+
+  spec switches = span.zone.most_switches(span.count)
+  prove 0 <= span.last_track() - span.first_track() <= switches
+  prove span.last_track() * timing.stroke
+    <= span.first_track() * timing.stroke + switches * timing.stroke
+  prove way_back <= (switches * timing.stroke).ceil_div(timing.tracks)
 }
 
 pub type Geometry { pub readonly timing: Timing, pub readonly zones: List<Zone> }

@@ -1,13 +1,16 @@
 // Decides who may play, and shares out the disk's time in rounds.
 
 import ./blocks { RoundLength }
-import ./disk { Disk }
-import ./geometry { Timing }
+import ./disk { Disk, Pace }
+import ./geometry { Timing, share_covers_read }
 import ./layout { Layout }
-import ./stream { Playback, Stream }
+import ./stream { Cue, Playback, Stream }
 
 // The round that a refused playback would have needed, beside the one that there is.
 pub data Busy { needed: Duration, round: Duration }
+
+// How a round was spent. Playback was `promised` some of it, and used `reading` of that.
+pub data RoundReport { promised: Duration, reading: Duration }
 
 pub type Scheduler {
   pub readonly round: RoundLength,
@@ -22,12 +25,21 @@ pub type Scheduler {
     stream.share >= 0 and stream.file.costs_at_most(@disk.timing, stream.share)
   }
 
+  // No round has run late.
+  claim @disk.clock == @rounds_done * @round
+
+  // No stream runs dry: as a round begins, the block that plays in it has been read.
+  claim every stream in @streams {
+    stream.loaded == @rounds_done - stream.first_round + 1
+      and stream.loaded <= stream.file.block_count
+  }
+
 spec fn promise(timing: Timing, streams: [Stream]) -> Int {
   if streams.size == 0 { 0 } else { timing.sweep_travel() + streams.sum(stream => stream.share) }
 }
 
-pub fn Scheduler.new(take disk: Disk, round: RoundLength) -> Scheduler {
-  Scheduler { round, rounds_done: 0, disk, streams: [], admitted: 0 }
+pub fn Scheduler.new(timing: Timing, pace: Pace, round: RoundLength) -> Scheduler {
+  Scheduler { round, rounds_done: 0, disk: Disk.new(timing, pace), streams: [], admitted: 0 }
 }
 
 // How much of the next round belongs to playback.
@@ -86,4 +98,80 @@ pub fn Scheduler.stop(edit self, playback: Playback) -> Bool {
   before = @streams.size
   @streams.retain(stream => stream.playback != playback)
   @streams.size < before
+}
+
+// Runs one round, and calls `deliver` with what each stream plays in it.
+pub fn Scheduler.run_round(edit self, deliver: fn(Cue, [u8])) -> RoundReport {
+  claim @rounds_done == old @rounds_done + 1
+  claim result.reading <= result.promised and result.promised.micros() == (old self).promised()
+
+  // No stream is dropped before its last block has played.
+  claim every before in old @streams {
+    if @rounds_done < before.first_round + before.file.block_count {
+      any after in @streams { is_topped_up(before, after) }
+    }
+  }
+
+  now = @rounds_done
+  start = @disk.clock
+  promised = @promised()
+
+  @streams.sort_by(stream => stream.next.first_track())
+  sweep(edit @streams, edit @disk)
+  reading = @disk.clock - start
+
+  for stream in @streams {
+    if now >= stream.first_round { stream.play(now - stream.first_round, deliver) }
+  }
+
+  @streams.retain(stream => now + 1 < stream.first_round + stream.file.block_count)
+  @disk.idle_until(start + @round)
+  @rounds_done += 1
+  RoundReport { promised: promised * 1us, reading: reading * 1us }
+}
+
+// Reads each stream's next block, in one pass from the outer edge inward.
+fn sweep(edit streams: [Stream], edit disk: Disk) {
+  proved require every i in 1..streams.size {
+    streams[i - 1].next.first_track() <= streams[i].next.first_track()
+  }
+
+  proved require every stream in streams {
+    stream.share >= 0 and stream.file.costs_at_most(disk.timing, stream.share)
+  }
+
+  claim old disk.clock <= disk.clock <= old disk.clock + promise(disk.timing, old streams)
+  claim disk.timing == old disk.timing
+  claim streams.size == old streams.size
+    and every i, stream in streams { is_topped_up((old streams)[i], stream) }
+
+  timing = disk.timing
+
+  // How far in the sweep has come.
+  spec var reached = 0
+  for i in 0..streams.size {
+    invariant disk.timing == timing and 0 <= reached <= timing.stroke
+    invariant every j in 0..i { is_topped_up((old streams)[j], streams[j]) }
+    invariant every j in i..streams.size { identical(streams[j], (old streams)[j]) }
+    invariant every j in i..streams.size { reached <= timing.depth(streams[j].next.first_track()) }
+    invariant old disk.clock <= disk.clock and (i > 0 or disk.clock == old disk.clock)
+    invariant disk.clock - old disk.clock + (timing.depth(disk.track) - reached).abs()
+      <= timing.stroke + reached + (old streams)[..i].sum(stream => stream.share)
+
+    if streams[i].has_unread() {
+      proof share_covers_read(timing, disk.track, streams[i].next)
+      spec reached = timing.depth(streams[i].next.first_track())
+      streams[i].load(edit disk)
+    }
+  }
+}
+
+// The same stream, with one more block read unless it had them all.
+spec fn is_topped_up(before: Stream, after: Stream) -> Bool {
+  after.loaded == before.loaded + (if before.loaded < before.file.block_count { 1 } else { 0 })
+    and identical(after.file, before.file)
+    and after.playback == before.playback
+    and after.track == before.track
+    and after.share == before.share
+    and after.first_round == before.first_round
 }

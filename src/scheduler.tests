@@ -1,5 +1,4 @@
 import ./blocks { Blocks }
-import ./disk { Pace }
 import ./geometry { Geometry }
 import ./samples { small_disk }
 import ./space { Edge, FreeSpace }
@@ -9,7 +8,7 @@ type Rig { geometry: Geometry, space: FreeSpace, scheduler: Scheduler }
 
 fn Rig.new(pace: Pace) -> Rig {
   geometry = Geometry.new(small_disk())
-  scheduler = Scheduler.new(Disk.new(geometry.timing, pace), 100_000)
+  scheduler = Scheduler.new(geometry.timing, pace, 100_000)
   Rig { space: FreeSpace.new(geometry.zones), geometry, scheduler }
 }
 
@@ -38,8 +37,37 @@ test "a film and its tracks are admitted or refused together" {
 test "a round can be booked to its last microsecond" {
   var rig = Rig.new(:worst)
   film = rig.file(3, 200, :outer)
-  var exact = Scheduler.new(rig.scheduler.disk, 6120 + 2 * 34_060)
-  var short = Scheduler.new(rig.scheduler.disk, 6120 + 2 * 34_060 - 1)
+  var exact = Scheduler.new(rig.geometry.timing, :worst, 6120 + 2 * 34_060)
+  var short = Scheduler.new(rig.geometry.timing, :worst, 6120 + 2 * 34_060 - 1)
   expect exact.admit([film, film]) succeeds
   expect short.admit([film, film]) fails Busy { .. }
+}
+
+test "a playback starts after one round, and gives its time back when it ends" {
+  var rig = Rig.new(:typical)
+  _ = rig.scheduler.admit([rig.file(3, 200, :outer), rig.file(2, 1, :inner)])
+  var rounds = List<List<(Int, Int)>>(), promises = List<Duration>()
+  for _ in 0..5 {
+    var played = List<(Int, Int)>()
+    report = rig.scheduler.run_round((cue, _) => played.push((cue.track, cue.offset)))
+    rounds.push(played.sorted())
+    promises.push(report.promised)
+  }
+
+  expect rounds == [[], [(0, 0), (1, 0)], [(0, 102_400), (1, 512)], [(0, 204_800)], []]
+  expect promises == [52_680us, 52_680us, 52_680us, 40_180us, 0us]
+  expect rig.scheduler.disk.clock == 500_000
+}
+
+// In the order that they're admitted, these would send the arm across the disk seven times.
+test "a full round on the slowest disk uses nearly all of its promise, and no more" {
+  var rig = Rig.new(:worst)
+  outer = rig.file(4, 1, :outer)
+  inner = rig.file(4, 1, :inner)
+  _ = rig.scheduler.admit([outer, inner, outer, inner, outer, inner, outer])
+  expect rig.scheduler.admit([outer]) fails Busy { .. }
+
+  _ = rig.scheduler.run_round((_, _) => {})
+  report = rig.scheduler.run_round((_, _) => {})
+  expect report.promised == 92_020us and report.reading == 91_960us
 }
