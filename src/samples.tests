@@ -16,3 +16,8 @@ pub fn small_disk() -> DiskModel {
     track_switch: 1ms,
   }
 }
+
+// Bytes that differ from place to place, and from one seed to another.
+pub fn contents(size: Size, seed: Int) -> List<u8> {
+  List.filled_by(size, at => u8((at + at / 251 + seed * 37) % 251))
+}

@@ -5,12 +5,13 @@ import ./disk { Disk, Pace }
 import ./geometry { Timing, share_covers_read }
 import ./layout { Layout }
 import ./stream { Cue, Playback, Stream }
+import ./upload { Upload }
 
 // The round that a refused playback would have needed, beside the one that there is.
 pub data Busy { needed: Duration, round: Duration }
 
 // How a round was spent. Playback was `promised` some of it, and used `reading` of that.
-pub data RoundReport { promised: Duration, reading: Duration }
+pub data RoundReport { promised: Duration, reading: Duration, uploading: Duration }
 
 pub type Scheduler {
   pub readonly round: RoundLength,
@@ -100,10 +101,19 @@ pub fn Scheduler.stop(edit self, playback: Playback) -> Bool {
   @streams.size < before
 }
 
-// Runs one round, and calls `deliver` with what each stream plays in it.
-pub fn Scheduler.run_round(edit self, deliver: fn(Cue, [u8])) -> RoundReport {
+// Runs one round: the streams' reads, and then the uploads' writes. It calls `deliver` with what
+// each stream plays meanwhile.
+pub fn Scheduler.run_round(
+  edit self,
+  edit uploads: [Upload],
+  deliver: fn(Cue, [u8]),
+) -> RoundReport {
   claim @rounds_done == old @rounds_done + 1
   claim result.reading <= result.promised and result.promised.micros() == (old self).promised()
+
+  // Uploads get only the time that wasn't promised, and none of it before the reads are done.
+  claim result.promised.micros() + result.uploading.micros() <= @round
+  claim before Disk.read(_, _, _) { Disk.write never called }
 
   // No stream is dropped before its last block has played.
   claim every before in old @streams {
@@ -120,6 +130,9 @@ pub fn Scheduler.run_round(edit self, deliver: fn(Cue, [u8])) -> RoundReport {
   sweep(edit @streams, edit @disk)
   reading = @disk.clock - start
 
+  copy_in_background(edit uploads, now, edit @disk, @round - promised)
+  uploading = @disk.clock - start - reading
+
   for stream in @streams {
     if now >= stream.first_round { stream.play(now - stream.first_round, deliver) }
   }
@@ -127,7 +140,7 @@ pub fn Scheduler.run_round(edit self, deliver: fn(Cue, [u8])) -> RoundReport {
   @streams.retain(stream => now + 1 < stream.first_round + stream.file.block_count)
   @disk.idle_until(start + @round)
   @rounds_done += 1
-  RoundReport { promised: promised * 1us, reading: reading * 1us }
+  RoundReport { promised: promised * 1us, reading: reading * 1us, uploading: uploading * 1us }
 }
 
 // Reads each stream's next block, in one pass from the outer edge inward.
@@ -163,6 +176,17 @@ fn sweep(edit streams: [Stream], edit disk: Disk) {
       spec reached = timing.depth(streams[i].next.first_track())
       streams[i].load(edit disk)
     }
+  }
+}
+
+// The uploads take turns to go first, so that a long one doesn't hold up the rest.
+fn copy_in_background(edit uploads: [Upload], turn: Size, edit disk: Disk, leftover: Size) {
+  claim old disk.clock <= disk.clock <= old disk.clock + leftover
+  claim disk.timing == old disk.timing
+
+  deadline = disk.clock + leftover
+  for i in 0..uploads.size {
+    uploads[(turn + i) % uploads.size].flush(edit disk, deadline)
   }
 }
 

@@ -4,7 +4,7 @@ import ./samples { small_disk }
 import ./space { Edge, FreeSpace }
 
 // The small disk, with rounds of 100ms.
-type Rig { geometry: Geometry, space: FreeSpace, scheduler: Scheduler }
+type Rig { geometry: Geometry, space: FreeSpace, scheduler: Scheduler, uploads: List<Upload> = [] }
 
 fn Rig.new(pace: Pace) -> Rig {
   geometry = Geometry.new(small_disk())
@@ -15,6 +15,17 @@ fn Rig.new(pace: Pace) -> Rig {
 fn Rig.file(edit self, count: Int, sectors: Int, edge: Edge) -> Frozen<Layout> {
   blocks = Blocks { size: count * sectors * 512, rate: sectors * 5120, round: 100_000 }
   Frozen.of(Layout.place(blocks, edge, @geometry.timing, @geometry.zones[0], edit @space))
+}
+
+fn Rig.run_round(edit self) -> RoundReport {
+  @scheduler.run_round(edit @uploads, (_, _) => {})
+}
+
+// Starts an upload whose bytes are all waiting in its buffer.
+fn Rig.upload(edit self, sectors: Int) {
+  var upload = Upload.new("upload", @file(sectors, 1, :outer), sectors * 512)
+  _ = upload.receive(List.filled(sectors * 512, u8(1)))
+  @uploads.push(upload)
 }
 
 test "a film and its tracks are admitted or refused together" {
@@ -49,7 +60,8 @@ test "a playback starts after one round, and gives its time back when it ends" {
   var rounds = List<List<(Int, Int)>>(), promises = List<Duration>()
   for _ in 0..5 {
     var played = List<(Int, Int)>()
-    report = rig.scheduler.run_round((cue, _) => played.push((cue.track, cue.offset)))
+    report =
+      rig.scheduler.run_round(edit rig.uploads, (cue, _) => played.push((cue.track, cue.offset)))
     rounds.push(played.sorted())
     promises.push(report.promised)
   }
@@ -67,7 +79,32 @@ test "a full round on the slowest disk uses nearly all of its promise, and no mo
   _ = rig.scheduler.admit([outer, inner, outer, inner, outer, inner, outer])
   expect rig.scheduler.admit([outer]) fails Busy { .. }
 
-  _ = rig.scheduler.run_round((_, _) => {})
-  report = rig.scheduler.run_round((_, _) => {})
+  _ = rig.run_round()
+  report = rig.run_round()
   expect report.promised == 92_020us and report.reading == 91_960us
+}
+
+test "an upload fills the leftover time, and leaves the promise alone even if it isn't used" {
+  var rig = Rig.new(each(Pace.all))
+  _ = rig.scheduler.admit([rig.file(3, 200, :outer)])
+  rig.upload(2000)
+  report = rig.run_round()
+  expect report.promised == 40_180us and report.reading < report.promised
+  expect 45ms < report.uploading <= 59_820us
+}
+
+test "an upload waits while playback has the whole round" {
+  var rig = Rig.new(:typical)
+  _ = rig.scheduler.admit([rig.file(2, 700, :outer)])
+  rig.upload(1)
+  for _ in 0..3 { expect rig.run_round().uploading == 0s }
+  expect rig.run_round().uploading > 0s and rig.uploads[0].is_complete()
+}
+
+test "a long upload doesn't hold up a short one" {
+  var rig = Rig.new(:worst)
+  rig.upload(2900)
+  rig.upload(10)
+  for _ in 0..2 { _ = rig.run_round() }
+  expect rig.uploads.map(upload => upload.is_complete()) == [false, true]
 }
