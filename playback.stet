@@ -1,9 +1,206 @@
 // A media file system on one simulated disk, which guarantees each stream its rate.
+//
+// Time passes in rounds, and only in `run_round`. Every other call takes no time on the disk.
 
 pub module
 
-import ./src/geometry
+import ./src/blocks { Blocks, FileSize, Rate, RoundLength }
+import ./src/disk
+import ./src/geometry { Geometry, sector_size }
+import ./src/layout { Layout }
+import ./src/scheduler { Scheduler }
+import ./src/space { Edge, FreeSpace }
+import ./src/stream
+import ./src/upload { Upload }
+
+pub type Playback = stream.Playback
 
 pub type DiskModel = geometry.DiskModel
 pub type ZoneModel = geometry.ZoneModel
 pub type BadModel = geometry.BadModel
+pub type Pace = disk.Pace
+pub type Cue = stream.Cue
+pub type RoundReport = scheduler.RoundReport
+
+// A 301 GB drive at 7,200 rpm, which sustains about 130 MB/s outside and 70 MB/s inside.
+pub fn desktop_disk() -> DiskModel {
+  DiskModel {
+    zones: List.filled_by(8, zone => ZoneModel {
+      tracks: 40_000,
+      sectors_per_track: 2400 - 160 * zone,
+    }),
+    rotation: 8333us,
+    settle: 2ms,
+    stroke: 14ms,
+    track_switch: 1ms,
+  }
+}
+
+pub data Settings {
+  // A longer round admits more streams, but they start later and need larger buffers.
+  round: Duration = 500ms,
+
+  // Files of this many bytes a second, or more, fill the disk from its fast outer edge. The others
+  // fill it from the inner edge.
+  demanding_rate: Int = 500_000,
+
+  // The bytes that each upload may have waiting, and so the most that it can write in a round.
+  upload_buffer: Int = 16 << 20,
+
+  pace: Pace = :typical,
+}
+
+pub type SetupError = bad_disk(BadModel) | bad_round | round_too_short | bad_upload_buffer
+
+pub SetupError is Shown {
+  fn text(self) -> Text {
+    match self {
+      :bad_disk(problem) => "{problem}"
+      :bad_round => "a round must be from 1ms to an hour"
+      :round_too_short => "the round is too short for this disk to be sure of reading a sector"
+      :bad_upload_buffer => "the upload buffer must hold at least a byte"
+    }
+  }
+}
+
+pub table FileError | message: Str {
+  name_taken        | "a file already has that name"
+  bad_size          | "a file must have at least one byte"
+  bad_rate          | "a file's rate must be at least one byte a second"
+  too_fast          | "no part of the disk is fast enough for that rate"
+  no_space          | "there's not enough room in runs that are long and fast enough for that rate"
+  not_found         | "no file has that name"
+  too_many_bytes    | "that's more than the file's declared size"
+}
+
+pub FileError is Shown {
+  fn text(self) -> Text { @message }
+}
+
+// Sectors in a row that hold part of a file. Zone 0 is the outermost.
+pub data Extent { zone: Size, first_sector: Int, sectors: Int }
+
+pub data FileInfo {
+  size: Int,
+  rate: Int,
+  is_ready: Bool,  // Whether all of it is on the disk.
+  runs: List<Extent>,
+  share: Duration,   // What playing it adds to each round's promise.
+  buffer_size: Int,  // The memory that playing it takes.
+}
+
+type File { layout: Frozen<Layout>, is_ready: Bool }
+
+// It's unique, since a copy made by accident would copy everything on the disk.
+pub unique type Volume {
+  settings: Settings,
+  geometry: Geometry,
+  space: FreeSpace,
+  files: Map<Text, File>,
+  uploads: List<Upload>,
+  scheduler: Scheduler,
+}
+
+pub fn Volume.new(model: DiskModel, settings: Settings = Settings {}) -> Volume fails SetupError {
+  shape = Geometry.new(model) catch problem { fail :bad_disk(problem) }
+  round = RoundLength.of(settings.round.micros()) else fail :bad_round
+  timing = shape.timing
+  if timing.sweep_travel() + timing.share(shape.zones[0], 1) > round { fail :round_too_short }
+  if settings.upload_buffer < 1 { fail :bad_upload_buffer }
+
+  Volume {
+    settings,
+    space: FreeSpace.new(shape.zones),
+    geometry: shape,
+    files: Map(),
+    uploads: [],
+    scheduler: Scheduler.new(timing, settings.pace, round),
+  }
+}
+
+// Sets aside room for a file of `size` bytes that plays at `rate` bytes a second. Give it its bytes
+// with `write`.
+pub fn Volume.create(edit self, name: Str, size: Int, rate: Int) fails FileError {
+  if @files.has(name) { fail :name_taken }
+  if size < 1 { fail :bad_size }
+  blocks = Blocks {
+    rate: Rate.of(rate) else fail :bad_rate,
+    size: FileSize.of(size) else fail :no_space,
+    round: @scheduler.round,
+  }
+
+  edge: Edge = if rate >= @settings.demanding_rate { :outer } else { :inner }
+  placed = Layout.place(
+    blocks,
+    edge,
+    @geometry.timing,
+    @geometry.zones[0],
+    edit @space,
+  ) catch misfit {
+    match misfit {
+      :too_fast => fail :too_fast
+      :no_space => fail :no_space
+    }
+  }
+
+  file = File { layout: Frozen.of(placed), is_ready: false }
+  @uploads.push(Upload.new(name, file.layout, @settings.upload_buffer))
+  @files[name] = file
+}
+
+// Adds a file's next bytes, as many as its upload buffer has room for, and returns how many that
+// was. Offer the rest again after a round. The file is ready once a round has written the last.
+pub fn Volume.write(edit self, name: Str, bytes: [u8]) -> Size fails FileError {
+  if not @files.has(name) { fail :not_found }
+  edit upload = @uploads.first_where(each => each.name == name) else {
+    if bytes.is_empty() { return 0 }
+    fail :too_many_bytes
+  }
+
+  if bytes.size > upload.missing() { fail :too_many_bytes }
+  upload.receive(bytes)
+}
+
+// Deletes a file, or gives up on its upload.
+pub fn Volume.remove(edit self, name: Str) fails FileError {
+  file = @files.swap_remove(name) else fail :not_found
+  @uploads.retain(upload => upload.name != name)
+  for run in file.layout.runs { @space.release(run.span) }
+}
+
+// Runs one round, and calls `deliver` with the bytes that each stream plays in it.
+pub fn Volume.run_round(edit self, deliver: fn(Cue, [u8])) -> RoundReport {
+  report = @scheduler.run_round(edit @uploads, deliver)
+  for upload in @uploads {
+    if upload.is_complete() {
+      @files[upload.name] = File { layout: upload.file, is_ready: true }
+    }
+  }
+
+  @uploads.retain(upload => not upload.is_complete())
+  report
+}
+
+pub fn Volume.is_ready(self, name: Str) -> Bool { @files.get(name) is some(file) and file.is_ready }
+
+// The names of all the files, in order, including those that are being uploaded.
+pub fn Volume.names(self) -> List<Text> { @files.keys().sorted() }
+
+pub fn Volume.info(self, name: Str) -> FileInfo? {
+  file = try @files.get(name)
+  FileInfo {
+    size: file.layout.blocks.size,
+    rate: file.layout.blocks.rate,
+    is_ready: file.is_ready,
+    runs: file.layout.runs.map(run => Extent {
+      zone: @geometry.zones.partition_point(zone => zone.first_track < run.span.zone.first_track),
+      first_sector: run.span.first_sector(),
+      sectors: run.span.count,
+    }),
+    share: file.layout.share(@geometry.timing) * 1us,
+    buffer_size: file.layout.buffer_size(),
+  }
+}
+
+// A file needs a little more than its size, and can't use a gap that's shorter than its blocks.
+pub fn Volume.free_bytes(self) -> Int { @space.sectors * sector_size }

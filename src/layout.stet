@@ -1,7 +1,7 @@
 // Where a file's blocks are on the disk, and what it costs to play them.
 
 import ./blocks { Blocks }
-import ./geometry { Count, Span, Timing, Zone }
+import ./geometry { Count, Span, Timing, Zone, sector_size }
 import ./space { Edge, FreeSpace, Run }
 
 pub type Layout {
@@ -52,6 +52,9 @@ pub fn Layout.share(self, timing: Timing) -> Int {
 pub spec fn Layout.costs_at_most(self, timing: Timing, share: Int) -> Bool {
   every run in @runs { timing.share(run.span.zone, @block_sectors) <= share }
 }
+
+// A stream of the file holds two blocks.
+pub fn Layout.buffer_size(self) -> Int { 2 * @block_sectors * sector_size }
 
 pub fn Layout.block_span(self, block: Int) -> Span {
   Span { ..@rest_of_run(block * @block_sectors), count: @block_sectors }

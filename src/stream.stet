@@ -34,7 +34,7 @@ pub fn Stream.new(
 ) -> Stream {
   share = file.share(timing)
   next = file.block_span(0)
-  buffer = List.filled(2 * file.block_sectors * sector_size, u8(0))
+  buffer = List.filled(file.buffer_size(), u8(0))
   Stream { playback, track, file, share, first_round, loaded: 0, next, buffer }
 }
 

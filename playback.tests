@@ -1,0 +1,80 @@
+import ./src/samples { contents, small_disk }
+
+// With rounds of 100ms, a rate of 5,120 is a sector a round.
+fn small_volume(pace: Pace = :worst) -> Volume {
+  Volume.new(small_disk(), Settings { round: 100ms, demanding_rate: 100_000, pace })
+}
+
+fn Volume.pass_round(edit self) -> RoundReport {
+  @run_round((_, _) => {})
+}
+
+fn Volume.store(edit self, name: Str, bytes: [u8], rate: Int) {
+  @create(name, bytes.size, rate)
+  var sent = 0
+  while not @is_ready(name) {
+    sent += @write(name, bytes[sent..])
+    _ = @pass_round()
+  }
+}
+
+test "impossible settings are refused" {
+  expect Volume.new(DiskModel { ..small_disk(), zones: [] }) fails :bad_disk(:no_zones)
+  expect Volume.new(small_disk(), Settings { round: each(-1s, 999us, 61m) }) fails :bad_round
+  expect Volume.new(small_disk(), Settings { round: 18_219us }) fails :round_too_short
+  expect Volume.new(small_disk(), Settings { round: 18_220us }) succeeds
+  expect Volume.new(small_disk(), Settings { upload_buffer: 0 }) fails :bad_upload_buffer
+}
+
+test "demanding files go outside and the others inside, whichever comes first" {
+  var volume = small_volume()
+  volume.create("audio", 10_240, 5120)
+  volume.create("film", 1_024_000, 1_024_000)
+  expect volume.names() == ["audio", "film"]
+  expect volume.info("audio")?.runs == [Extent { zone: 2, first_sector: 5980, sectors: 20 }]
+  expect volume.info("film") == FileInfo {
+    size: 1_024_000,
+    rate: 1_024_000,
+    is_ready: false,
+    runs: [Extent { zone: 0, first_sector: 0, sectors: 2000 }],
+    share: 34_060us,
+    buffer_size: 204_800,
+  }
+}
+
+test "a file that can't be stored takes no room" {
+  var volume = small_volume()
+  volume.create("audio", 512, 5120)
+  expect volume.create("audio", 512, 5120) fails :name_taken
+  expect volume.create("film", each(0, -1), 5120) fails :bad_size
+  expect volume.create("film", 512, each(0, -1)) fails :bad_rate
+  expect volume.create("film", 1_000_000, each(4_000_000, Int.max_value())) fails :too_fast
+  expect volume.create("film", each(6000 * 512, 1 << 49, Int.max_value()), 5120) fails :no_space
+  expect volume.names() == ["audio"] and volume.free_bytes() == 5999 * 512
+  expect volume.create("film", 5999 * 512, 5120) succeeds
+}
+
+test "a file is ready once a round has written its last byte" {
+  var volume = small_volume()
+  volume.create("audio", 3, 5120)
+  expect volume.write("audio", "ab") == 2
+  _ = volume.pass_round()
+  expect volume.write("audio", "cd") fails :too_many_bytes
+  expect volume.write("audio", "c") == 1 and not volume.is_ready("audio")
+  _ = volume.pass_round()
+  expect volume.is_ready("audio") and volume.write("audio", "") == 0
+  expect volume.write("audio", "d") fails :too_many_bytes
+  expect volume.write("film", "d") fails :not_found
+}
+
+test "removing a file or an unfinished upload frees its room" {
+  var volume = small_volume()
+  volume.store("film", contents(50_000, 0), 200_000)
+  volume.create("audio", 1000, 5120)
+  _ = volume.write("audio", contents(1000, 0))
+  volume.remove("film")
+  volume.remove("audio")
+  expect volume.pass_round().uploading == 0s
+  expect volume.names().is_empty() and volume.free_bytes() == 6000 * 512
+  expect volume.remove("film") fails :not_found
+}
