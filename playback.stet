@@ -19,6 +19,7 @@ pub type DiskModel = geometry.DiskModel
 pub type ZoneModel = geometry.ZoneModel
 pub type BadModel = geometry.BadModel
 pub type Pace = disk.Pace
+pub type Busy = scheduler.Busy
 pub type Cue = stream.Cue
 pub type RoundReport = scheduler.RoundReport
 
@@ -71,10 +72,23 @@ pub table FileError | message: Str {
   no_space          | "there's not enough room in runs that are long and fast enough for that rate"
   not_found         | "no file has that name"
   too_many_bytes    | "that's more than the file's declared size"
+  in_use            | "the file is playing"
 }
 
 pub FileError is Shown {
   fn text(self) -> Text { @message }
+}
+
+pub type Refusal = not_found(Text) | still_uploading(Text) | busy(Busy)
+
+pub Refusal is Shown {
+  fn text(self) -> Text {
+    match self {
+      :not_found(name) => "no file is named {name}"
+      :still_uploading(name) => "{name} is still being uploaded"
+      :busy(busy) => "the disk could need {busy.needed} for a round of {busy.round}"
+    }
+  }
 }
 
 // Sectors in a row that hold part of a file. Zone 0 is the outermost.
@@ -163,10 +177,51 @@ pub fn Volume.write(edit self, name: Str, bytes: [u8]) -> Size fails FileError {
 
 // Deletes a file, or gives up on its upload.
 pub fn Volume.remove(edit self, name: Str) fails FileError {
+  if @files.get(name) is some(found) and @scheduler.is_reading(found.layout) { fail :in_use }
   file = @files.swap_remove(name) else fail :not_found
   @uploads.retain(upload => upload.name != name)
   for run in file.layout.runs { @space.release(run.span) }
 }
+
+// Starts a film with all of its accessibility tracks, or refuses them all. The next round fills
+// their buffers, and they play from the round after that.
+pub fn Volume.play(edit self, film: Str, tracks: [Str] = []) -> Playback fails Refusal {
+  claim if fails { identical(self, old self) }
+  claim if succeeds {
+    @is_starting(result, 0, film) and every i, name in tracks { @is_starting(result, i + 1, name) }
+  }
+
+  var layouts: List<Frozen<Layout>> = [@playable(film)]
+  for name in tracks { layouts.push(@playable(name)) }
+  @scheduler.admit(layouts) catch busy { fail :busy(busy) }
+}
+
+fn Volume.playable(self, name: Str) -> Frozen<Layout> fails Refusal {
+  file = @files.get(name) else fail :not_found(name)
+  if not file.is_ready { fail :still_uploading(name) }
+  file.layout
+}
+
+// Whether the named file is a track of this playback, and starts to play after the next round.
+spec fn Volume.is_starting(self, playback: Playback, track: Int, name: Str) -> Bool {
+  @files.get(name) is some(file) and file.is_ready and any each in @scheduler.streams {
+    identical(each.file, file.layout)
+      and each.playback == playback
+      and each.track == track
+      and each.first_round == @scheduler.rounds_done + 1
+  }
+}
+
+// Stops a film and its tracks, and returns whether any of them was still playing.
+pub fn Volume.stop(edit self, playback: Playback) -> Bool { @scheduler.stop(playback) }
+
+// A playback ends by itself with the last block of its longest file.
+pub fn Volume.is_playing(self, playback: Playback) -> Bool {
+  @scheduler.streams.any(each => each.playback == playback)
+}
+
+// How much of the next round belongs to playback. Uploads may have the rest.
+pub fn Volume.promised(self) -> Duration { @scheduler.promised() * 1us }
 
 // Runs one round, and calls `deliver` with the bytes that each stream plays in it.
 pub fn Volume.run_round(edit self, deliver: fn(Cue, [u8])) -> RoundReport {

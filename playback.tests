@@ -78,3 +78,42 @@ test "removing a file or an unfinished upload frees its room" {
   expect volume.names().is_empty() and volume.free_bytes() == 6000 * 512
   expect volume.remove("film") fails :not_found
 }
+
+test "a film and its tracks play back what was uploaded" {
+  var volume = small_volume(each(Pace.all))
+  files = [contents(300_001, 0), contents(50_000, 1), contents(2999, 2)]
+  volume.store("film", files[0], 300_000)
+  volume.store("signing", files[1], 50_001)
+  volume.store("audio", files[2], 3333)
+
+  show = volume.play("film", ["signing", "audio"])
+  var played = List.filled(3, List<u8>()), rounds = 0
+  while volume.is_playing(show) {
+    _ = volume.run_round((cue, bytes) => played[cue.track].extend(bytes))
+    rounds += 1
+  }
+
+  expect played == files and rounds == 1 + 11
+  expect volume.promised() == 0s and not volume.stop(show)
+}
+
+test "a film doesn't start without one of its tracks" {
+  var volume = small_volume()
+  volume.store("film", contents(200_000, 0), 1_024_000)
+  volume.create("audio", 1000, 5120)
+  expect volume.play("film", ["film", "signing"]) fails :not_found("signing")
+  expect volume.play("film", ["audio"]) fails :still_uploading("audio")
+  expect volume.play("film", ["film", "film"]) fails :busy(Busy { needed: 108_300us, round: 100ms })
+  expect volume.promised() == 0s
+}
+
+test "a file can't be removed from under its stream" {
+  var volume = small_volume()
+  volume.store("film", contents(5000, 0), 5120)
+  volume.store("audio", contents(5000, 1), 5120)
+  show = volume.play("film")
+  expect volume.remove("film") fails :in_use
+  expect volume.remove("audio") succeeds
+  expect volume.stop(show)
+  expect volume.remove("film") succeeds
+}

@@ -92,6 +92,11 @@ pub fn Scheduler.round_with(self, files: [Frozen<Layout>]) -> Int {
   timing.sweep_travel() + @shares() + files.sum(file => file.share(timing))
 }
 
+// No two files share a run, so the first one tells them apart.
+pub fn Scheduler.is_reading(self, file: Layout) -> Bool {
+  @streams.any(stream => stream.file.runs[0] == file.runs[0])
+}
+
 // Stops a film and its tracks, and returns whether they were playing.
 pub fn Scheduler.stop(edit self, playback: Playback) -> Bool {
   claim identical(@streams, (old @streams).filter(stream => stream.playback != playback))
