@@ -117,3 +117,23 @@ test "a file can't be removed from under its stream" {
   expect volume.stop(show)
   expect volume.remove("film") succeeds
 }
+
+test "the largest disk can be one file" {
+  model = DiskModel {
+    ..small_disk(),
+    zones: [ZoneModel { tracks: 1 << 30, sectors_per_track: 1024 }],
+  }
+
+  var volume = Volume.new(model, Settings { round: 1s, upload_buffer: 4096 })
+  volume.create("archive", 1 << 49, 1 << 20)
+  expect volume.free_bytes() == 0 and volume.write("archive", contents(5000, 0)) == 4096
+  expect volume.pass_round().uploading > 0s
+  volume.remove("archive")
+
+  // A slow file goes at the far end.
+  volume.store("audio", contents(700, 0), 1000)
+  var played = List<u8>()
+  _ = volume.play("audio")
+  for _ in 0..2 { _ = volume.run_round((_, bytes) => played.extend(bytes)) }
+  expect played == contents(700, 0) and volume.info("audio")?.runs[0].first_sector == (1 << 40) - 2
+}
