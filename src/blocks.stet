@@ -17,6 +17,7 @@ pub data Blocks { size: FileSize, rate: Rate, round: RoundLength }
 // How many rounds the file plays for.
 pub fn Blocks.count(self) -> Int {
   claim result >= 1
+  claim (result - 1) * @round * @rate < @size * second <= result * @round * @rate
 
   Int(divide_up(i128(@size) * second, i128(@rate) * @round))
 }

@@ -26,8 +26,9 @@ pub type Scheduler {
     stream.share >= 0 and stream.file.costs_at_most(@disk.timing, stream.share)
   }
 
-  // No round has run late.
+  // No round has run late, or lasts longer than the blocks that play in it.
   claim @disk.clock == @rounds_done * @round
+  claim every stream in @streams { stream.file.blocks.round == @round }
 
   // No stream runs dry: as a round begins, the block that plays in it has been read.
   claim every stream in @streams {
@@ -55,7 +56,7 @@ fn Scheduler.shares(self) -> Int { @streams.sum(stream => stream.share) }
 // Starts all of the files, or none. Their first blocks are read in the next round, and play in the
 // one after.
 pub fn Scheduler.admit(edit self, files: [Frozen<Layout>]) -> Playback fails Busy {
-  require not files.is_empty()
+  require not files.is_empty(), files.all(file => file.blocks.round == @round)
 
   // It's refused only if the worst case doesn't fit, and a refusal changes nothing.
   claim fails == (old @round_with(files) > @round)

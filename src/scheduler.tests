@@ -6,14 +6,17 @@ import ./space { Edge, FreeSpace }
 // The small disk, with rounds of 100ms.
 type Rig { geometry: Geometry, space: FreeSpace, scheduler: Scheduler, uploads: List<Upload> = [] }
 
-fn Rig.new(pace: Pace) -> Rig {
+fn Rig.new(pace: Pace, round: RoundLength = 100_000) -> Rig {
   geometry = Geometry.new(small_disk())
-  scheduler = Scheduler.new(geometry.timing, pace, 100_000)
+  scheduler = Scheduler.new(geometry.timing, pace, round)
   Rig { space: FreeSpace.new(geometry.zones), geometry, scheduler }
 }
 
 fn Rig.file(edit self, count: Int, sectors: Int, edge: Edge) -> Frozen<Layout> {
-  blocks = Blocks { size: count * sectors * 512, rate: sectors * 5120, round: 100_000 }
+  @place(Blocks { size: count * sectors * 512, rate: sectors * 5120, round: 100_000 }, edge)
+}
+
+fn Rig.place(edit self, blocks: Blocks, edge: Edge) -> Frozen<Layout> {
   Frozen.of(Layout.place(blocks, edge, @geometry.timing, @geometry.zones[0], edit @space))
 }
 
@@ -46,12 +49,17 @@ test "a film and its tracks are admitted or refused together" {
 }
 
 test "a round can be booked to its last microsecond" {
-  var rig = Rig.new(:worst)
-  film = rig.file(3, 200, :outer)
-  var exact = Scheduler.new(rig.geometry.timing, :worst, 6120 + 2 * 34_060)
-  var short = Scheduler.new(rig.geometry.timing, :worst, 6120 + 2 * 34_060 - 1)
-  expect exact.admit([film, film]) succeeds
-  expect short.admit([film, film]) fails Busy { .. }
+  spare = each(0, -1)
+  var rig = Rig.new(:worst, 6120 + 2 * 34_060 + spare)
+
+  // A file this fast is a single block, whatever the round.
+  blocks = Blocks { size: 200 * 512, rate: 1 << 30, round: rig.scheduler.round }
+  film = rig.place(blocks, :outer)
+  if spare == 0 {
+    expect rig.scheduler.admit([film, film]) succeeds
+  } else {
+    expect rig.scheduler.admit([film, film]) fails Busy { .. }
+  }
 }
 
 test "a playback starts after one round, and gives its time back when it ends" {

@@ -22,7 +22,10 @@ pub type Stream {
   pub readonly next: Span,  // The block to read next, or the last one once they've all been read.
   buffer: List<u8>,
 }
+  // The buffer is two rounds of the stream's data, each rounded up by less than a sector.
   claim @buffer.size == 2 * @file.block_sectors * sector_size
+  claim (@buffer.size - 2 * sector_size) * 1_000_000 < 2 * @file.blocks.rate * @file.blocks.round
+
   claim @next.count == @file.block_sectors and any run in @file.runs { run.span.zone == @next.zone }
 
 pub fn Stream.new(
@@ -42,6 +45,11 @@ pub fn Stream.has_unread(self) -> Bool { @loaded < @file.block_count }
 
 pub fn Stream.load(edit self, edit disk: Disk) {
   require @has_unread()
+
+  // A block only counts as loaded once the disk has read it.
+  claim Disk.read.calls.size == 1 and @loaded == old @loaded + 1
+  claim before Disk.read(_, span, _) { span == old @next }
+  claim if @has_unread() { @next == @file.block_span(@loaded) }
 
   half = @buffer.size / 2
   disk.read(@next, edit @buffer[@loaded % 2 * half..][..half])
