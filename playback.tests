@@ -42,6 +42,13 @@ test "demanding files go outside and the others inside, whichever comes first" {
   }
 }
 
+test "the demanding rate itself counts as demanding" {
+  var volume = small_volume()
+  volume.create("under", 1, 99_999)
+  volume.create("at", 1, 100_000)
+  expect volume.info("under")?.runs[0].zone == 2 and volume.info("at")?.runs[0].zone == 0
+}
+
 test "a file that can't be stored takes no room" {
   var volume = small_volume()
   volume.create("audio", 512, 5120)

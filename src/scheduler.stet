@@ -174,6 +174,9 @@ fn sweep(edit streams: [Stream], edit disk: Disk) {
     invariant every j in i..streams.size { identical(streams[j], (old streams)[j]) }
     invariant every j in i..streams.size { reached <= timing.depth(streams[j].next.first_track()) }
     invariant old disk.clock <= disk.clock and (i > 0 or disk.clock == old disk.clock)
+
+    // The time so far, and the arm's way back to `reached`, are paid for by one stroke to get to
+    // the first read, the sweep's own travel, and the shares of the streams that have been served.
     invariant disk.clock - old disk.clock + (timing.depth(disk.track) - reached).abs()
       <= timing.stroke + reached + (old streams)[..i].sum(stream => stream.share)
 
