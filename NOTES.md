@@ -13,4 +13,14 @@
 4. What I play is exactly what was uploaded, whatever else is stored or removed.
 5. A stream's buffer holds no more than two rounds of its data, each rounded up to a sector.
 6. A file is stored in runs long enough that a round reads it with one seek, and a demanding file gets the outermost room that's free.
-7. I'm refused only if the worst case really doesn't fit in a round.
+7. If my files are ready, I'm refused only when the calculated worst case doesn't fit in a round.
+
+## Other rules
+- A file's size and rate are fixed when it's created, and it has at least one byte. A name is any text, and is compared exactly.
+- A file is never put in a zone that couldn't feed it when it plays alone, even if that's the only room left. Files are never moved, and every block takes the same room on the disk, including a short last one.
+- A file can't play until all of it is on the disk, or be removed while it plays.
+- A playback starts at the beginning and can't pause. Each of its files keeps its share of the round until its own last block has played.
+- A round that plays no whole number of bytes is rounded so that the stream is less than a byte ahead. A file slower than a byte a round gets some empty deliveries.
+- A round's deliveries come in no particular order.
+- Uploads take turns to go first in a round.
+- So that the arithmetic fits in 64 bits, a disk has at most 512 TiB in 512-byte sectors, each of its times is at most a second, and a round is from 1ms to an hour. No zone may have longer tracks than the one outside it.
