@@ -14,19 +14,30 @@ pub type Disk {
   pub readonly track: Int,  // Where the arm is.
   pace: Pace,
 
+  // All the time that it has spent on each job. The rest of the clock's time was idle.
+  pub readonly time_reading: Int,
+  pub readonly time_writing: Int,
+
   // Only the pages that were written take memory, so the disk can be far larger than the machine.
   pages: Map<Int, List<u8>>,
 }
   claim 0 <= @track < @timing.tracks
+  claim @time_reading >= 0 and @time_writing >= 0 and @time_reading + @time_writing <= @clock
+  claim every pub method except [idle_until] { @time_idle() == (old self).time_idle() }
+
+pub spec fn Disk.time_idle(self) -> Int { @clock - @time_reading - @time_writing }
 
 pub fn Disk.new(timing: Timing, pace: Pace) -> Disk {
-  Disk { timing, clock: 0, track: 0, pace, pages: Map() }
+  Disk { timing, clock: 0, track: 0, pace, time_reading: 0, time_writing: 0, pages: Map() }
 }
 
 pub fn Disk.read(edit self, span: Span, edit bytes: [u8]) {
   require bytes.size == span.count * sector_size
 
-  @transfer(span)
+  claim @time_writing == old @time_writing
+
+  time = @transfer(span)
+  @time_reading += time
   for_each_page(span, (number, within, done, size) => {
     if @pages.get(number) is some(page) {
       bytes[done..done + size].copy_from(page[within..within + size])
@@ -39,7 +50,10 @@ pub fn Disk.read(edit self, span: Span, edit bytes: [u8]) {
 pub fn Disk.write(edit self, span: Span, bytes: [u8]) {
   require bytes.size == span.count * sector_size
 
-  @transfer(span)
+  claim @time_reading == old @time_reading
+
+  time = @transfer(span)
+  @time_writing += time
   for_each_page(span, (number, within, done, size) => {
     edit page = @pages.get_or_insert_by(number, () => List.filled(page_size, u8(0)))
     page[within..within + size].copy_from(bytes[done..done + size])
@@ -53,19 +67,22 @@ pub fn Disk.idle_until(edit self, time: Int) {
   @clock = time
 }
 
-fn Disk.transfer(edit self, span: Span) {
+// Moves the arm and the clock past a span, and returns how long that took.
+fn Disk.transfer(edit self, span: Span) -> Int {
   require span.offset + span.count <= span.zone.sectors(), span.last_track() < @timing.tracks
 
   // The simulation keeps to the stated timing.
   claim old @clock <= @clock <= old @clock + @timing.worst_time(old @track, span)
-  claim @track == span.last_track()
+  claim @track == span.last_track() and result == @clock - old @clock
 
-  @clock += match @pace {
+  time = match @pace {
     :typical => @typical_time(span)
     :worst => @timing.worst_time(@track, span)
   }
 
+  @clock += time
   @track = span.last_track()
+  time
 }
 
 fn Disk.typical_time(self, span: Span) -> Int {

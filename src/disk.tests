@@ -34,6 +34,16 @@ test "a worst-case disk takes all of its stated time" {
   expect spend(edit disk, span) == 2000 + 10_000 + 500
 }
 
+test "it counts the time that it reads and writes, and not the time that it idles" {
+  geometry = Geometry.new(small_disk())
+  var disk = Disk.new(geometry.timing, :worst)
+  span = Span { zone: geometry.zones[0], offset: 0, count: 1 }
+  _ = spend(edit disk, span)
+  disk.idle_until(50_000)
+  for _ in 0..2 { disk.write(span, List.filled(512, u8(1))) }
+  expect (disk.time_reading, disk.time_writing, disk.clock) == (12_100, 24_200, 74_200)
+}
+
 type Place = Int where 0 <= it <= 300
 type Length = Int where 1 <= it <= 100
 data Write { zone: Bool, offset: Place, count: Length, seed: u8 }

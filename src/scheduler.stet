@@ -36,6 +36,9 @@ pub type Scheduler {
       and stream.loaded <= stream.file.block_count
   }
 
+  // Only a round uses the disk.
+  claim every pub method except [run_round] { identical(@disk, old @disk) }
+
 spec fn promise(timing: Timing, streams: [Stream]) -> Int {
   if streams.size == 0 { 0 } else { timing.sweep_travel() + streams.sum(stream => stream.share) }
 }
@@ -117,6 +120,10 @@ pub fn Scheduler.run_round(
   claim @rounds_done == old @rounds_done + 1
   claim result.reading <= result.promised and result.promised.micros() == (old self).promised()
 
+  // The report gives the times that the disk itself counted.
+  claim result.reading.micros() == @disk.time_reading - old @disk.time_reading
+  claim result.uploading.micros() == @disk.time_writing - old @disk.time_writing
+
   // Uploads get only the time that wasn't promised, and none of it before the reads are done.
   claim result.promised.micros() + result.uploading.micros() <= @round
   claim before Disk.read(_, _, _) { Disk.write never called }
@@ -133,7 +140,30 @@ pub fn Scheduler.run_round(
   promised = @promised()
 
   @streams.sort_by(stream => stream.next.first_track())
+  spec sorted = @streams
+  prove every stream in sorted {
+    stream.file.blocks.round == @round
+      and stream.loaded == now - stream.first_round + 1
+      and stream.loaded <= stream.file.block_count
+  }
+
   sweep(edit @streams, edit @disk)
+  prove every stream in @streams {
+    stream.file.blocks.round == @round
+      and stream.loaded == min(now - stream.first_round + 2, stream.file.block_count)
+      and stream.share >= 0
+      and stream.file.costs_at_most(@disk.timing, stream.share)
+  }
+
+  prove every before in sorted {
+    any after in @streams { is_topped_up(before, after) }
+  }
+
+  prove every before in old @streams {
+    any after in @streams { is_topped_up(before, after) }
+  }
+
+  prove @streams.sum(stream => stream.share) == (old @streams).sum(stream => stream.share)
   reading = @disk.clock - start
 
   copy_in_background(edit uploads, now, edit @disk, @round - promised)
@@ -143,7 +173,7 @@ pub fn Scheduler.run_round(
     if now >= stream.first_round { stream.play(now - stream.first_round, deliver) }
   }
 
-  @streams.retain(stream => now + 1 < stream.first_round + stream.file.block_count)
+  drop_finished(edit @streams, now)
   @disk.idle_until(start + @round)
   @rounds_done += 1
   RoundReport { promised: promised * 1us, reading: reading * 1us, uploading: uploading * 1us }
@@ -160,7 +190,8 @@ fn sweep(edit streams: [Stream], edit disk: Disk) {
   }
 
   claim old disk.clock <= disk.clock <= old disk.clock + promise(disk.timing, old streams)
-  claim disk.timing == old disk.timing
+  claim disk.timing == old disk.timing and disk.time_writing == old disk.time_writing
+  claim disk.time_idle() == (old disk).time_idle()
   claim streams.size == old streams.size
     and every i, stream in streams { is_topped_up((old streams)[i], stream) }
 
@@ -170,6 +201,8 @@ fn sweep(edit streams: [Stream], edit disk: Disk) {
   spec var reached = 0
   for i in 0..streams.size {
     invariant disk.timing == timing and 0 <= reached <= timing.stroke
+    invariant disk.time_writing == old disk.time_writing
+    invariant disk.time_idle() == (old disk).time_idle()
     invariant every j in 0..i { is_topped_up((old streams)[j], streams[j]) }
     invariant every j in i..streams.size { identical(streams[j], (old streams)[j]) }
     invariant every j in i..streams.size { reached <= timing.depth(streams[j].next.first_track()) }
@@ -188,10 +221,30 @@ fn sweep(edit streams: [Stream], edit disk: Disk) {
   }
 }
 
+// Drops the streams whose last block plays in this round.
+fn drop_finished(edit streams: List<Stream>, now: Size) {
+  proved require every stream in streams { stream.share >= 0 }
+
+  claim streams.sum(stream => stream.share) <= (old streams).sum(stream => stream.share)
+  claim every stream in streams {
+    now + 1 < stream.first_round + stream.file.block_count
+      and any before in old streams { identical(before, stream) }
+  }
+
+  claim every before in old streams {
+    if now + 1 < before.first_round + before.file.block_count {
+      any stream in streams { identical(before, stream) }
+    }
+  }
+
+  streams.retain(stream => now + 1 < stream.first_round + stream.file.block_count)
+}
+
 // The uploads take turns to go first, so that a long one doesn't hold up the rest.
 fn copy_in_background(edit uploads: [Upload], turn: Size, edit disk: Disk, leftover: Size) {
   claim old disk.clock <= disk.clock <= old disk.clock + leftover
-  claim disk.timing == old disk.timing
+  claim disk.timing == old disk.timing and disk.time_reading == old disk.time_reading
+  claim disk.time_idle() == (old disk).time_idle()
 
   deadline = disk.clock + leftover
   for i in 0..uploads.size {
