@@ -1,10 +1,13 @@
 // Runs random days at a museum, on random disks, through the public calls alone. A plain model
 // that's written from the spec and the data sheet judges every answer.
 
-import playback { DiskModel, FileInfo, Pace, Playback, Settings, Volume, ZoneModel }
+import playback { Busy, DiskModel, FileInfo, Pace, Playback, Settings, Volume, ZoneModel }
 import random { Rng }
 
-data Title { bytes: List<u8>, rate: Int, sent: Int = 0 }
+const demanding_rate = 40_000
+
+// `sectors` are the ones that it has on the disk, in ascending order.
+data Title { bytes: List<u8>, rate: Int, sectors: List<Int>, sent: Int = 0, is_ready: Bool = false }
 
 // A visitor's player. It starts one round after it's admitted, and uses exactly the file's rate.
 data Player { playback: Playback, track: Int, name: Text, rounds: Int = 0, received: Int = 0 }
@@ -13,10 +16,17 @@ type Museum {
   sheet: DiskModel,
   round: Int,  // In microseconds.
   volume: Volume,
+  used: List<Bool>,  // For each sector.
   titles: Map<Text, Title> = Map(),
   players: List<Player> = [],
+  had_time_to_spare: Bool = true,  // In the last round.
+
+  // How often each of these has come up.
   finished: Int = 0,
   refused: Int = 0,
+  too_fast: Int = 0,
+  no_space: Int = 0,
+  scattered: Int = 0,
 }
 
 fn Museum.new(edit rng: Rng, pace: Pace) -> Museum {
@@ -37,61 +47,113 @@ fn Museum.new(edit rng: Rng, pace: Pace) -> Museum {
   round = 45_000 + rng.below(60_000)
   settings = Settings {
     round: round * 1us,
-    demanding_rate: 40_000,
+    demanding_rate,
     upload_buffer: 1 + rng.below(40_000),
     pace,
   }
 
-  Museum { sheet, round, volume: Volume.new(sheet, settings) }
+  used = List.filled(sheet.zones.sum(zone => zone.tracks * zone.sectors_per_track), false)
+  Museum { sheet, round, volume: Volume.new(sheet, settings), used }
 }
 
 fn Museum.info(self, name: Str) -> FileInfo { @volume.info(name) else panic("{name} is missing") }
 
-// The sectors in a round of the file.
-fn Museum.block_sectors(self, name: Str) -> Int {
-  info = @info(name)
-  min(info.size * 1_000_000, info.rate * @round).ceil_div(512_000_000)
+// The sectors in a round of a file.
+fn Museum.block_sectors(self, size: Int, rate: Int) -> Int {
+  min(size * 1_000_000, rate * @round).ceil_div(512_000_000)
 }
 
-// The worst case for a round that reads these files, from the data sheet.
+// What reading some sectors of a zone can add to a round, from the data sheet.
+fn Museum.read_time(self, zone: Int, sectors: Int) -> Int {
+  per_track = @sheet.zones[zone].sectors_per_track
+  switches = (per_track - 1 + sectors - 1) / per_track  // It starts on a track's last sector.
+  (@sheet.settle + @sheet.rotation + @sheet.track_switch * switches).micros()
+    + (sectors * @sheet.rotation.micros()).ceil_div(per_track)
+    + (switches * @sheet.stroke.micros()).ceil_div(@sheet.zones.sum(each => each.tracks))
+}
+
+// The worst case for a round that reads these files.
 fn Museum.worst_case(self, names: [Text]) -> Int {
   if names.is_empty() { return 0 }
-  tracks = @sheet.zones.sum(zone => zone.tracks)
   var total = 2 * @sheet.stroke.micros()
   for name in names {
-    slowest_zone = @info(name).runs.map(run => run.zone).max() else panic("a file has a run")
-    per_track = @sheet.zones[slowest_zone].sectors_per_track
-    sectors = @block_sectors(name)
-    switches = (per_track - 1 + sectors - 1) / per_track  // It starts on a track's last sector.
-    total += (@sheet.settle + @sheet.rotation + @sheet.track_switch * switches).micros()
-    total += (sectors * @sheet.rotation.micros()).ceil_div(per_track)
-    total += (switches * @sheet.stroke.micros()).ceil_div(tracks)
+    info = @info(name)
+    slowest_zone = info.runs.map(run => run.zone).max() else panic("a file has a run")
+    total += @read_time(slowest_zone, @block_sectors(info.size, info.rate))
   }
 
   total
 }
 
+fn Museum.can_feed(self, zone: Int, block_sectors: Int) -> Bool {
+  2 * @sheet.stroke.micros() + @read_time(zone, block_sectors) <= @round
+}
+
+// The zone of each sector.
+fn Museum.zone_map(self) -> List<Int> {
+  var zones = List<Int>()
+  for index, zone in @sheet.zones { zones.grow_by(zone.tracks * zone.sectors_per_track, index) }
+  zones
+}
+
+// The sectors that a file should get. It tries every place for a block, from the file's edge on.
+fn Museum.find_room(self, size: Int, rate: Int) -> List<Int>? {
+  length = @block_sectors(size, rate)
+  wanted = length * (size * 1_000_000).ceil_div(rate * @round)
+  zones = @zone_map()
+  var starts = List.filled_by(max(0, zones.size - length + 1), start => start)
+  if rate < demanding_rate { starts.reverse() }
+
+  var trial = copy @used, found = List<Int>()
+  for start in starts {
+    end = start + length
+    if zones[start] != zones[end - 1] or trial[start..end].has(true) { continue }
+    if not @can_feed(zones[start], length) { continue }
+    trial[start..end].fill(true)
+    for sector in start..end { found.push(sector) }
+    if found.size == wanted { return found.sorted() }
+  }
+
+  none
+}
+
 fn Museum.playing(self) -> List<Text> { @players.map(player => player.name) }
 
 fn Museum.create(edit self, name: Str, edit rng: Rng) {
-  if @titles.has(name) { return }
-  rate = 1 + rng.below([30, 20_000, 200_000][rng.below(3)])
+  rate = 1 + rng.below([30, 20_000, 200_000, 20_000_000][rng.below(7) / 2])
   size = 1 + rng.below(1 + rate * 6 / 10)
-  @volume.create(name, size, rate) catch problem {
-    expect problem is :no_space | :too_fast
-    return
+  if @titles.has(name) {
+    expect @volume.create(name, size, rate) fails :name_taken
+  } else if not @can_feed(0, @block_sectors(size, rate)) {
+    expect @volume.create(name, size, rate) fails :too_fast
+    @too_fast += 1
+  } else if @find_room(size, rate) is some(sectors) {
+    @volume.create(name, size, rate)
+    @check_place(name, sectors)
+    for sector in sectors { @used[sector] = true }
+    seed = rng.below(251)
+    bytes = List.filled_by(size, at => u8((at + at / 251 + seed) % 251))
+    @titles[name] = Title { bytes, rate, sectors }
+  } else {
+    expect @volume.create(name, size, rate) fails :no_space
+    @no_space += 1
   }
+}
 
-  seed = rng.below(251)
-  @titles[name] = Title {
-    bytes: List.filled_by(size, at => u8((at + at / 251 + seed) % 251)),
-    rate,
-  }
+fn Museum.check_place(edit self, name: Str, sectors: [Int]) {
+  info = @info(name)
+  zones = @zone_map()
+  given = info.runs.flat_map(run => List.filled_by(run.sectors, at => run.first_sector + at))
+  expect given.sorted() == sectors
+  expect info.runs.all(
+    run => zones[run.first_sector..][..run.sectors].all(zone => zone == run.zone)
+  )
+  if info.runs.size > 1 { @scattered += 1 }
 
   // Each run is a whole number of rounds, and the buffer is two.
-  info = @info(name)
-  expect info.runs.all(run => run.sectors % @block_sectors(name) == 0)
-  expect info.buffer_size == 2 * 512 * @block_sectors(name)
+  length = @block_sectors(info.size, info.rate)
+  expect info.runs.all(run => run.sectors % length == 0)
+  expect info.buffer_size == 2 * 512 * length
 }
 
 fn Museum.remove(edit self, name: Str) {
@@ -101,7 +163,8 @@ fn Museum.remove(edit self, name: Str) {
     expect @volume.remove(name) fails :in_use
   } else {
     @volume.remove(name)
-    _ = @titles.swap_remove(name)
+    title = @titles.swap_remove(name) else panic("it's a key")
+    for sector in title.sectors { @used[sector] = false }
   }
 }
 
@@ -112,13 +175,24 @@ fn Museum.play(edit self, edit rng: Rng) {
   tracks = names[1..].map(name => name[..])
   needed = @worst_case(@playing() + names)
   if needed > @round {
-    expect @volume.play(names[0], tracks) fails :busy(_)
+    busy = Busy { needed: needed * 1us, round: @round * 1us }
+    expect @volume.play(names[0], tracks) fails :busy(busy)
     @refused += 1
     return
   }
 
   show = @volume.play(names[0], tracks)
   for track, name in names { @players.push(Player { playback: show, track, name }) }
+}
+
+// Asks for a film that's ready, with a track that isn't.
+fn Museum.play_too_soon(edit self, track: Str) {
+  film = @titles.keys().first_where(name => @volume.is_ready(name)) else return
+  if not @titles.has(track) {
+    expect @volume.play(film, [film, track]) fails :not_found(track)
+  } else if not @volume.is_ready(track) {
+    expect @volume.play(film, [film, track]) fails :still_uploading(track)
+  }
 }
 
 fn Museum.stop(edit self, edit rng: Rng) {
@@ -128,18 +202,32 @@ fn Museum.stop(edit self, edit rng: Rng) {
   @players.retain(player => player.playback != show)
 }
 
-fn Museum.run_round(edit self, edit rng: Rng) {
+// Offers each upload up to `most` more bytes.
+fn Museum.offer_bytes(edit self, most: Int) {
   for name in @titles.keys() {
     edit title = @titles.get(name) else panic("it's a key")
-    title.sent += @volume.write(name, title.bytes[title.sent..].first_items(rng.below(60_000)))
-  }
+    offered = title.bytes[title.sent..].first_items(most)
+    taken = @volume.write(name, offered)
+    expect taken <= offered.size
 
+    // The last round emptied its buffer. Only a file's empty blocks could have filled it since.
+    if @had_time_to_spare and not offered.is_empty() and title.rate * @round >= 1_000_000 {
+      expect taken > 0
+    }
+
+    title.sent += taken
+  }
+}
+
+fn Museum.run_round(edit self, offer: Int) {
+  @offer_bytes(offer)
   promised = @worst_case(@playing())
   var cues = List<(playback.Cue, List<u8>)>()
   report = @volume.run_round((cue, bytes) => cues.push((cue, copy bytes)))
   expect report.promised.micros() == promised and report.reading <= report.promised
   expect report.uploading.micros() <= @round - promised
   expect cues.size == @players.count(player => player.rounds > 0)
+  @check_uploads(@round - promised - report.uploading.micros())
 
   var still_playing = List<Player>()
   for player in @players {
@@ -167,20 +255,71 @@ fn Museum.run_round(edit self, edit rng: Rng) {
   @players = still_playing
 }
 
+// A round only leaves bytes waiting if it hasn't the time for one more sector.
+fn Museum.check_uploads(edit self, unused: Int) {
+  innermost = @sheet.zones[@sheet.zones.size - 1]
+  one_sector = (@sheet.settle + @sheet.stroke + @sheet.rotation).micros()
+    + @sheet.rotation.micros().ceil_div(innermost.sectors_per_track)
+  @had_time_to_spare = unused >= one_sector
+
+  for name in @titles.keys() {
+    edit title = @titles.get(name) else panic("it's a key")
+    if title.sent < title.bytes.size {
+      expect not @volume.is_ready(name)
+    } else if title.is_ready or @had_time_to_spare {
+      expect @volume.is_ready(name)
+    }
+
+    title.is_ready = @volume.is_ready(name)
+  }
+}
+
+fn Museum.check_standing(self) {
+  expect @volume.names() == @titles.keys().sorted()
+  expect @titles.all((name, title) => @volume.is_ready(name) == title.is_ready)
+  expect @volume.free_bytes()
+    == 512 * (@used.size - @titles.map((_, each) => each.sectors.size).sum())
+  expect @players.all(player => @volume.is_playing(player.playback))
+}
+
+// The visitors go home, and the uploads finish. Then each file is played to its end.
+fn Museum.close(edit self) {
+  while not @players.is_empty() { @run_round(60_000) }
+
+  // A round with no playback writes at least a sector.
+  var rounds_left = @used.count(is_used => is_used)
+  while not @titles.all((_, title) => title.is_ready) {
+    expect rounds_left > 0
+    rounds_left -= 1
+    @run_round(60_000)
+  }
+
+  for name in @titles.keys() {
+    show = @volume.play(name)
+    @players.push(Player { playback: show, track: 0, name })
+    while not @players.is_empty() { @run_round(0) }
+    expect not @volume.is_playing(show)
+  }
+}
+
 fn run_day(seed: u64, pace: Pace, steps: Int) -> Museum {
   var rng = random.new(seed)
   var museum = Museum.new(edit rng, pace)
   for _ in 0..steps {
     name = "file {rng.below(8)}"
-    match rng.below(16) {
+    match rng.below(17) {
       0..=2 => museum.create(name, edit rng)
       3 | 4 => museum.remove(name)
       5..=8 => museum.play(edit rng)
       9 => museum.stop(edit rng)
-      else => museum.run_round(edit rng)
+      10 => museum.play_too_soon(name)
+      else => museum.run_round(rng.below(60_000))
     }
+
+    museum.check_standing()
   }
 
+  museum.close()
   museum
 }
 
@@ -191,4 +330,11 @@ test "every rule holds through a random day" (seed: u64, pace: Pace) {
 test "a long day has plenty of refusals, and of streams that play to the end" {
   museum = run_day(each(1, 2, 3), each(Pace.all), 1500)
   expect museum.refused > 20 and museum.finished > 20
+}
+
+// Some of the disks are fast enough for every file, so this counts over several.
+test "the days have files that are too fast, too large, and in several runs" {
+  days = List.filled_by(6, seed => run_day(u64(seed), :typical, 500))
+  expect days.sum(day => day.too_fast) > 5 and days.sum(day => day.no_space) > 5
+  expect days.sum(day => day.scattered) > 5
 }
