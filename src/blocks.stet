@@ -4,6 +4,8 @@
 // at exactly its rate, and a film in step with its tracks however long it runs. On the disk, each
 // block is padded to the same whole number of sectors.
 
+must only panic explicitly
+
 import ./geometry { Count, max_sectors, sector_size }
 
 const second = 1_000_000
@@ -32,7 +34,8 @@ pub fn Blocks.start(self, block: Int) -> Int {
   claim 0 <= result <= @size
   claim if block >= @count() { result == @size }
 
-  Int(min(divide_up(i128(@rate) * @round * block, second), @size))
+  if block >= @count() { return @size }
+  Int(divide_up(i128(@rate) * @round * block, second))
 }
 
 // How many sectors each block takes.
@@ -48,4 +51,8 @@ pub proof fn every_block_fits(blocks: Blocks, block: Size) {
   claim 0 <= blocks.start(block + 1) - blocks.start(block) <= blocks.sectors() * sector_size
 }
 
-fn divide_up(amount: i128, divisor: i128) -> i128 { (amount + divisor - 1) / divisor }
+fn divide_up(amount: i128, divisor: i128) -> i128 {
+  require 0 <= amount <= 1 << 100 and 1 <= divisor <= 1 << 100
+
+  (amount + divisor - 1) / divisor
+}

@@ -1,6 +1,6 @@
 // The simulated disk: its sectors, its arm, and a clock that each transfer moves on.
 
-import ./geometry { Span, Timing, sector_size }
+import ./geometry { Sectors, Span, Timing, sector_size }
 
 // A `typical` disk follows the platter as it turns, and so usually beats its stated timing. A
 // `worst` one takes all of the stated time for every transfer.
@@ -10,8 +10,8 @@ const page_size = 1 << 16
 
 pub type Disk {
   pub readonly timing: Timing,
-  pub readonly clock: Int,  // In microseconds.
-  pub readonly track: Int,  // Where the arm is.
+  pub readonly clock: Int,      // In microseconds.
+  pub readonly track: Sectors,  // Where the arm is.
   pace: Pace,
 
   // All the time that it has spent on each job. The rest of the clock's time was idle.

@@ -3,6 +3,8 @@
 // Tracks are numbered from the outer edge, and grouped into zones. The platter turns at one speed,
 // so a zone with more sectors on each track is faster. Times are in microseconds.
 
+must only panic explicitly
+
 pub const sector_size = 512
 
 // These two limits keep the arithmetic on times within 64 bits. The first is 512 TiB.
@@ -42,22 +44,25 @@ pub data Zone {
   first_track: Sectors,
   tracks: Count,
   sectors_per_track: Count,
-}
+} where first_track <= first_sector and first_sector + tracks * sectors_per_track <= max_sectors
 
-pub fn Zone.sectors(self) -> Int { @tracks * @sectors_per_track }
+pub fn Zone.sectors(self) -> Count { @tracks * @sectors_per_track }
 
 // The most times that `count` sectors in a row can pass from one track to the next.
 fn Zone.most_switches(self, count: Count) -> Sectors { (count - 1).ceil_div(@sectors_per_track) }
 
 // Sectors in a row within one zone, which the disk transfers after a single seek. The offset is
 // from the start of the zone.
-pub data Span { zone: Zone, offset: Sectors, count: Count }
+pub data Span { zone: Zone, offset: Sectors, count: Count } where offset + count <= zone.sectors()
 
-pub fn Span.first_sector(self) -> Int { @zone.first_sector + @offset }
+pub fn Span.first_sector(self) -> Sectors { @zone.first_sector + @offset }
 
-pub fn Span.first_track(self) -> Int { @zone.first_track + @offset / @zone.sectors_per_track }
+// The sector after its last.
+pub fn Span.end(self) -> Sectors { @zone.first_sector + @offset + @count }
 
-pub fn Span.last_track(self) -> Int {
+pub fn Span.first_track(self) -> Sectors { @zone.first_track + @offset / @zone.sectors_per_track }
+
+pub fn Span.last_track(self) -> Sectors {
   @zone.first_track + (@offset + @count - 1) / @zone.sectors_per_track
 }
 
@@ -69,15 +74,18 @@ pub data Timing {
   track_switch: Delay,
 } where rotation > 0
 
+// Whether the arm can get to all of a zone's tracks.
+pub spec fn Timing.reaches(self, zone: Zone) -> Bool { zone.first_track + zone.tracks <= @tracks }
+
 // How long the arm takes to travel to a track from the outer edge. A seek travels the difference
 // between two of these.
-pub fn Timing.depth(self, track: Int) -> Int {
+pub fn Timing.depth(self, track: Sectors) -> Int {
   claim if 0 <= track < @tracks { 0 <= result <= @stroke }
 
   track * @stroke / @tracks
 }
 
-pub fn Timing.seek_time(self, from_track: Int, to_track: Int) -> Int {
+pub fn Timing.seek_time(self, from_track: Sectors, to_track: Sectors) -> Int {
   @settle + (@depth(to_track) - @depth(from_track)).abs()
 }
 
@@ -93,7 +101,7 @@ fn Timing.worst_transfer(self, zone: Zone, count: Count) -> Int {
 }
 
 // The stated timing: the longest that the disk takes to read or write a span.
-pub fn Timing.worst_time(self, from_track: Int, span: Span) -> Int {
+pub fn Timing.worst_time(self, from_track: Sectors, span: Span) -> Int {
   @seek_time(from_track, span.first_track()) + @worst_transfer(span.zone, span.count)
 }
 
@@ -127,10 +135,26 @@ pub proof fn share_covers_read(timing: Timing, from_track: Sectors, span: Span) 
 }
 
 pub type Geometry { pub readonly timing: Timing, pub readonly zones: List<Zone> }
+  // It has a zone, and each one is on the disk, and ends before the later ones begin.
+  claim @zones.size > 0 and every zone in @zones { @timing.reaches(zone) }
+  claim are_in_order(@zones)
+
+pub spec fn are_in_order(zones: [Zone]) -> Bool {
+  every j, later in zones {
+    every i in 0..j {
+      zones[i].first_sector + zones[i].sectors() <= later.first_sector
+    }
+  }
+}
 
 pub fn Geometry.new(model: DiskModel) -> Geometry fails BadModel {
   var zones = List<Zone>(), sectors: Sectors = 0, tracks: Sectors = 0
   for index, zone in model.zones {
+    invariant tracks <= sectors and (tracks == 0) == zones.is_empty() and are_in_order(zones)
+    invariant every each in zones {
+      each.first_sector + each.sectors() <= sectors and each.first_track + each.tracks <= tracks
+    }
+
     if zone.tracks < 1 or zone.sectors_per_track < 1 { fail :empty_zone(index) }
     if zone.tracks > (max_sectors - sectors) / zone.sectors_per_track { fail :too_large }
     if zones.last() is some(outer) and zone.sectors_per_track > outer.sectors_per_track {
