@@ -1,15 +1,20 @@
 // The simulated disk: its sectors, its arm, and a clock that each transfer moves on.
 
+must only panic explicitly
+
 import ./geometry { Sectors, Span, Timing, sector_size }
+import ./platter { Platter, is_overwritten }
 
 // A `typical` disk follows the platter as it turns, and so usually beats its stated timing. A
 // `worst` one takes all of the stated time for every transfer.
 pub type Pace = typical | worst
 
-const page_size = 1 << 16
+// No transfer starts later than this, so that its end fits in 64 bits. It's 146,000 years.
+pub const end_of_time = 1 << 62
 
 pub type Disk {
   pub readonly timing: Timing,
+  pub readonly platter: Platter,
   pub readonly clock: Int,      // In microseconds.
   pub readonly track: Sectors,  // Where the arm is.
   pace: Pace,
@@ -17,47 +22,70 @@ pub type Disk {
   // All the time that it has spent on each job. The rest of the clock's time was idle.
   pub readonly time_reading: Int,
   pub readonly time_writing: Int,
-
-  // Only the pages that were written take memory, so the disk can be far larger than the machine.
-  pages: Map<Int, List<u8>>,
 }
   claim 0 <= @track < @timing.tracks
   claim @time_reading >= 0 and @time_writing >= 0 and @time_reading + @time_writing <= @clock
-  claim every pub method except [idle_until] { @time_idle() == (old self).time_idle() }
+  claim every pub method except [write] { identical(@platter, old @platter) }
 
-pub spec fn Disk.time_idle(self) -> Int { @clock - @time_reading - @time_writing }
+// All of the time since `before` was counted as reading, and no byte has changed.
+pub spec fn Disk.has_only_read(self, before: Disk) -> Bool {
+  @timing == before.timing
+    and identical(@platter, before.platter)
+    and @time_writing == before.time_writing
+    and @time_reading - before.time_reading == @clock - before.clock
+    and @clock >= before.clock
+}
+
+// All of the time since `before` was counted as writing.
+pub spec fn Disk.has_only_written(self, before: Disk) -> Bool {
+  @timing == before.timing
+    and @time_reading == before.time_reading
+    and @time_writing - before.time_writing == @clock - before.clock
+    and @clock >= before.clock
+}
+
+// The arm has come to the end of the span, within the stated timing.
+pub spec fn Disk.has_passed(self, before: Disk, span: Span) -> Bool {
+  @track == span.last_track()
+    and @clock <= before.clock + before.timing.worst_time(before.track, span)
+}
 
 pub fn Disk.new(timing: Timing, pace: Pace) -> Disk {
-  Disk { timing, clock: 0, track: 0, pace, time_reading: 0, time_writing: 0, pages: Map() }
+  Disk {
+    timing,
+    platter: Platter.new(),
+    clock: 0,
+    track: 0,
+    pace,
+    time_reading: 0,
+    time_writing: 0,
+  }
 }
 
 pub fn Disk.read(edit self, span: Span, edit bytes: [u8]) {
-  require bytes.size == span.count * sector_size
+  require bytes.size == span.count * sector_size, @can_transfer(span)
 
-  claim @time_writing == old @time_writing
+  claim every i, byte in bytes { byte == @platter.byte(span.first_sector() * sector_size + i) }
+  claim @has_only_read(old self) and @has_passed(old self, span)
 
   time = @transfer(span)
   @time_reading += time
-  for_each_page(span, (number, within, done, size) => {
-    if @pages.get(number) is some(page) {
-      bytes[done..done + size].copy_from(page[within..within + size])
-    } else {
-      bytes[done..done + size].fill(0)
-    }
-  })
+  @platter.read(span.first_sector() * sector_size, edit bytes)
 }
 
 pub fn Disk.write(edit self, span: Span, bytes: [u8]) {
-  require bytes.size == span.count * sector_size
+  require bytes.size == span.count * sector_size, @can_transfer(span)
 
-  claim @time_reading == old @time_reading
+  claim is_overwritten(old @platter, @platter, span.first_sector() * sector_size, bytes)
+  claim @has_only_written(old self) and @has_passed(old self, span)
 
   time = @transfer(span)
   @time_writing += time
-  for_each_page(span, (number, within, done, size) => {
-    edit page = @pages.get_or_insert_by(number, () => List.filled(page_size, u8(0)))
-    page[within..within + size].copy_from(bytes[done..done + size])
-  })
+  @platter.write(span.first_sector() * sector_size, bytes)
+}
+
+pub fn Disk.can_transfer(self, span: Span) -> Bool {
+  @timing.reaches(span.zone) and @clock <= end_of_time
 }
 
 // Lets the platter turn until the given time. Every caller has to prove that it isn't late.
@@ -69,7 +97,7 @@ pub fn Disk.idle_until(edit self, time: Int) {
 
 // Moves the arm and the clock past a span, and returns how long that took.
 fn Disk.transfer(edit self, span: Span) -> Int {
-  require span.offset + span.count <= span.zone.sectors(), span.last_track() < @timing.tracks
+  require @can_transfer(span)
 
   // The simulation keeps to the stated timing.
   claim old @clock <= @clock <= old @clock + @timing.worst_time(old @track, span)
@@ -86,6 +114,8 @@ fn Disk.transfer(edit self, span: Span) -> Int {
 }
 
 fn Disk.typical_time(self, span: Span) -> Int {
+  require @clock <= end_of_time
+
   first_track = span.first_track()
   seek = if first_track == @track { 0 } else { @timing.seek_time(@track, first_track) }
 
@@ -97,18 +127,4 @@ fn Disk.typical_time(self, span: Span) -> Int {
 
   switches = span.last_track() - first_track
   seek + wait + @timing.passing_time(span.zone, span.count) + switches * @timing.track_switch
-}
-
-// Cuts a span at the edges of pages. `visit` gets a page's number, the piece's place in that page
-// and in the span, and its size.
-fn for_each_page(span: Span, visit: fn(Int, Int, Int, Int)) {
-  start = span.first_sector() * sector_size
-  total = span.count * sector_size
-  var done = 0
-  while done < total {
-    within = (start + done) % page_size
-    size = min(page_size - within, total - done)
-    visit((start + done) / page_size, within, done, size)
-    done += size
-  }
 }

@@ -75,7 +75,7 @@ pub data Timing {
 } where rotation > 0
 
 // Whether the arm can get to all of a zone's tracks.
-pub spec fn Timing.reaches(self, zone: Zone) -> Bool { zone.first_track + zone.tracks <= @tracks }
+pub fn Timing.reaches(self, zone: Zone) -> Bool { zone.first_track + zone.tracks <= @tracks }
 
 // How long the arm takes to travel to a track from the outer edge. A seek travels the difference
 // between two of these.

@@ -189,9 +189,8 @@ fn sweep(edit streams: [Stream], edit disk: Disk) {
     stream.share >= 0 and stream.file.costs_at_most(disk.timing, stream.share)
   }
 
-  claim old disk.clock <= disk.clock <= old disk.clock + promise(disk.timing, old streams)
-  claim disk.timing == old disk.timing and disk.time_writing == old disk.time_writing
-  claim disk.time_idle() == (old disk).time_idle()
+  claim disk.has_only_read(old disk)
+  claim disk.clock <= old disk.clock + promise(disk.timing, old streams)
   claim streams.size == old streams.size
     and every i, stream in streams { is_topped_up((old streams)[i], stream) }
 
@@ -200,13 +199,11 @@ fn sweep(edit streams: [Stream], edit disk: Disk) {
   // How far in the sweep has come.
   spec var reached = 0
   for i in 0..streams.size {
-    invariant disk.timing == timing and 0 <= reached <= timing.stroke
-    invariant disk.time_writing == old disk.time_writing
-    invariant disk.time_idle() == (old disk).time_idle()
+    invariant disk.has_only_read(old disk) and 0 <= reached <= timing.stroke
     invariant every j in 0..i { is_topped_up((old streams)[j], streams[j]) }
     invariant every j in i..streams.size { identical(streams[j], (old streams)[j]) }
     invariant every j in i..streams.size { reached <= timing.depth(streams[j].next.first_track()) }
-    invariant old disk.clock <= disk.clock and (i > 0 or disk.clock == old disk.clock)
+    invariant i > 0 or disk.clock == old disk.clock
 
     // The time so far, and the arm's way back to `reached`, are paid for by one stroke to get to
     // the first read, the sweep's own travel, and the shares of the streams that have been served.
@@ -242,9 +239,7 @@ fn drop_finished(edit streams: List<Stream>, now: Size) {
 
 // The uploads take turns to go first, so that a long one doesn't hold up the rest.
 fn copy_in_background(edit uploads: [Upload], turn: Size, edit disk: Disk, leftover: Size) {
-  claim old disk.clock <= disk.clock <= old disk.clock + leftover
-  claim disk.timing == old disk.timing and disk.time_reading == old disk.time_reading
-  claim disk.time_idle() == (old disk).time_idle()
+  claim disk.has_only_written(old disk) and disk.clock <= old disk.clock + leftover
 
   deadline = disk.clock + leftover
   for i in 0..uploads.size {

@@ -49,6 +49,7 @@ pub fn Stream.load(edit self, edit disk: Disk) {
   // A block only counts as loaded once the disk has read it.
   claim Disk.read.calls.size == 1 and @loaded == old @loaded + 1
   claim before Disk.read(_, span, _) { span == old @next }
+  claim disk.has_only_read(old disk) and disk.has_passed(old disk, old @next)
   claim if @has_unread() { @next == @file.block_span(@loaded) }
 
   half = @buffer.size / 2

@@ -63,9 +63,7 @@ pub fn Upload.receive(edit self, bytes: [u8]) -> Size {
 
 // Writes what's waiting, but starts no write that could end after the deadline.
 pub fn Upload.flush(edit self, edit disk: Disk, deadline: Int) {
-  claim old disk.clock <= disk.clock <= max(deadline, old disk.clock)
-  claim disk.timing == old disk.timing and disk.time_reading == old disk.time_reading
-  claim disk.time_idle() == (old disk).time_idle()
+  claim disk.has_only_written(old disk) and disk.clock <= max(deadline, old disk.clock)
 
   ring_sectors = @ring.size / sector_size
   while @written_sectors < @filled_bytes / sector_size {
