@@ -66,6 +66,14 @@ pub fn Span.last_track(self) -> Sectors {
   @zone.first_track + (@offset + @count - 1) / @zone.sectors_per_track
 }
 
+pub spec fn Span.is_apart(self, other: Span) -> Bool {
+  @end() <= other.first_sector() or other.end() <= @first_sector()
+}
+
+pub spec fn Span.contains(self, part: Span) -> Bool {
+  part.zone == @zone and @offset <= part.offset and part.offset + part.count <= @offset + @count
+}
+
 pub data Timing {
   tracks: Count,
   rotation: Delay,
