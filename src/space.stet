@@ -38,6 +38,38 @@ pub spec fn FreeSpace.is_on(self, timing: Timing) -> Bool {
   every entry in @holes.entries() { timing.reaches(entry.value.zone) }
 }
 
+// How many blocks the usable holes could hold.
+pub spec fn FreeSpace.room_for(self, block_sectors: Count, is_usable: fn(Zone) -> Bool) -> Int {
+  room_in(@holes.entries(), block_sectors, is_usable)
+}
+
+spec fn room_in(
+  holes: [Entry<Int, Span>],
+  block_sectors: Count,
+  is_usable: fn(Zone) -> Bool,
+) -> Int {
+  holes.sum(entry => if is_usable(entry.value.zone) {
+    entry.value.count / block_sectors
+  } else {
+    0
+  })
+}
+
+// Every usable hole that could hold a block is further from the edge than the span is.
+pub spec fn FreeSpace.has_no_room_nearer(
+  self,
+  span: Span,
+  block_sectors: Count,
+  edge: Edge,
+  is_usable: fn(Zone) -> Bool,
+) -> Bool {
+  every entry in @holes.entries() {
+    if entry.value.count >= block_sectors and is_usable(entry.value.zone) {
+      is_nearer(span, entry.value, edge)
+    }
+  }
+}
+
 spec fn FreeSpace.has_hole(self, hole: Span) -> Bool {
   any entry in @holes.entries() { entry.value == hole }
 }
@@ -88,12 +120,20 @@ pub fn FreeSpace.allocate(
 ) -> List<Run>? {
   require blocks >= 1
 
+  // It's refused only if the usable holes can't hold that many blocks.
+  claim (result is none) == ((old self).room_for(block_sectors, is_usable) < blocks)
   claim if result is none { identical(self, old self) }
   claim if result is some(runs) {
     hold_blocks(runs, blocks, block_sectors)
       and @sectors == old @sectors - blocks * block_sectors
       and runs.sum(run => run.span.count) == blocks * block_sectors
       and every run in runs { @is_taken(run.span) and is_usable(run.span.zone) }
+  }
+
+  claim if result is some(runs) {
+    every run in runs {
+      @has_no_room_nearer(run.span, block_sectors, edge, is_usable)
+    }
   }
 
   // What was in use stays in use, and isn't given out again.
@@ -110,6 +150,7 @@ pub fn FreeSpace.allocate(
   }
 
   Plan { runs, sources } = try @plan(blocks, block_sectors, edge, is_usable)
+  prove every i in 0..runs.size - 1 { is_nearer(runs[i].span, runs[runs.size - 1].span, edge) }
   for i, run in runs {
     invariant every j in i..runs.size { @has_hole(sources[j]) }
     invariant every j in 0..i { @is_taken(runs[j].span) }
@@ -120,6 +161,14 @@ pub fn FreeSpace.allocate(
 
     invariant every timing: Timing {
       if (old self).is_on(timing) { @is_on(timing) }
+    }
+
+    // A usable hole is still to be cut from, or else is past the whole file.
+    invariant every entry in @holes.entries() {
+      if entry.value.count >= block_sectors and is_usable(entry.value.zone) {
+        is_nearer(runs[runs.size - 1].span, entry.value, edge)
+          or any j in i..runs.size { sources[j] == entry.value }
+      }
     }
 
     @reserve(sources[i], run.span)
@@ -147,6 +196,19 @@ fn FreeSpace.plan(
       and every run in runs { is_usable(run.span.zone) }
   }
 
+  claim (result is none) == (@room_for(block_sectors, is_usable) < blocks)
+
+  // It skips no usable hole, and fills each one but the last.
+  claim if result is some(Plan { runs, sources }) {
+    (every i in 0..runs.size - 1 { sources[i].count - runs[i].span.count < block_sectors })
+      and every entry in @holes.entries() {
+        if entry.value.count >= block_sectors and is_usable(entry.value.zone) {
+          sources.has(entry.value)
+            or every source in sources { is_nearer(source, entry.value, edge) }
+        }
+      }
+  }
+
   var runs = List<Run>(), sources = List<Span>(), placed = 0
   holes = if edge is :outer { @holes.iter() } else { @holes.iter().descending() }
   for entry in holes {
@@ -161,6 +223,19 @@ fn FreeSpace.plan(
     invariant every later in _rest.entries() {
       every source in sources { is_nearer(source, later.value, edge) }
     }
+
+    invariant every each in @holes.entries() {
+      if each.value.count >= block_sectors and is_usable(each.value.zone) {
+        sources.has(each.value) or any later in _rest.entries() { later == each }
+      }
+    }
+
+    invariant every i, run in runs {
+      sources[i].count - run.span.count < block_sectors or (i == runs.size - 1 and placed == blocks)
+    }
+
+    invariant min(blocks, placed + room_in(_rest.entries(), block_sectors, is_usable))
+      == min(blocks, @room_for(block_sectors, is_usable))
 
     if placed == blocks { break }
     hole = entry.value
@@ -214,6 +289,11 @@ fn FreeSpace.reserve(edit self, hole: Span, span: Span) {
   proved require @has_hole(hole), is_end_of(hole, span, :outer) or is_end_of(hole, span, :inner)
 
   claim @is_taken(span) and @sectors == old @sectors - span.count
+  claim every entry in @holes.entries() {
+    (entry.value != hole and (old self).has_hole(entry.value))
+      or (hole.contains(entry.value) and entry.value.count == hole.count - span.count)
+  }
+
   claim every other: Span {
     if other != hole and (old self).has_hole(other) { @has_hole(other) }
   }
