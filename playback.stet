@@ -180,7 +180,7 @@ pub fn Volume.remove(edit self, name: Str) fails FileError {
   if @files.get(name) is some(found) and @scheduler.is_reading(found.layout) { fail :in_use }
   file = @files.swap_remove(name) else fail :not_found
   @uploads.retain(upload => upload.name != name)
-  for run in file.layout.runs { @space.release(run.span) }
+  file.layout.release(edit @space)
 }
 
 // Starts a film with all of its accessibility tracks, or refuses them all. The next round fills
