@@ -113,6 +113,9 @@ pub fn Timing.worst_time(self, from_track: Sectors, span: Span) -> Int {
   @seek_time(from_track, span.first_track()) + @worst_transfer(span.zone, span.count)
 }
 
+// Enough time for any one sector, wherever the arm is.
+pub spec fn Timing.time_for_a_sector(self) -> Int { @settle + @stroke + 2 * @rotation }
+
 // A round's reads are made from the outer edge inward. So however many there are, the arm crosses
 // the disk at most twice: once to get to the first, and once from there to the last.
 pub fn Timing.sweep_travel(self) -> Int { 2 * @stroke }

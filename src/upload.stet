@@ -1,29 +1,90 @@
 // A file that's on its way to the disk. Its bytes wait in a ring buffer, already padded as they
 // will be on the disk, until a round has time left over.
 
-import ./disk { Disk }
+must only panic explicitly
+
+import ./contents { block_is_contiguous, byte_at, differ_only_in, position, stored, write_lands }
+import ./disk { Disk, end_of_time }
 import ./geometry { Count, Span, sector_size }
 import ./layout { Layout }
+import ./platter { Platter }
 
 pub type Upload {
   pub readonly name: Text,
   pub readonly file: Frozen<Layout>,
   pub readonly received: Size,  // In bytes of the file.
-  block: Size,                  // The block that the next byte belongs to.
+  block: Int,                   // The block that the next byte belongs to.
 
   // How far the ring has been filled, and how far it has been written out. Both count from the
   // start of the padded file.
   filled_bytes: Size,
   written_sectors: Size,
   ring: List<u8>,
+
+  pub readonly given: ProofOnly<List<u8>>,  // All the bytes that it has received.
+}
+  claim @ring.size > 0 and @ring.size % sector_size == 0
+  claim @given.size == @received
+    and @received <= @file.blocks.size
+    and 0 <= @block < @file.block_count
+  claim @written_sectors * sector_size <= @filled_bytes <= @file.sectors * sector_size
+  claim if @received == @file.blocks.size {
+    @filled_bytes % sector_size == 0
+  } else {
+    @file.blocks.start(@block) <= @received <= @file.blocks.start(@block + 1)
+      and @filled_bytes
+        == @block * @file.block_sectors * sector_size + @received - @file.blocks.start(@block)
+  }
+
+  claim are_in_ring(@file, @given, @ring, @written_sectors * sector_size, @filled_bytes)
+
+// Each byte is before `filled`, and those from `written` on are in the ring.
+spec fn are_in_ring(file: Layout, bytes: [u8], ring: [u8], written: Int, filled: Int) -> Bool {
+  every offset, byte in bytes {
+    at = position(file, offset)
+    0 <= at < filled and at < written + ring.size and (at < written or slot(ring, at) == byte)
+  }
+}
+
+spec fn slot(ring: [u8], at: Int) -> u8 {
+  opaque
+
+  if at >= 0 and ring.size > 0 { ring[at % ring.size] } else { 0 }
+}
+
+// Each byte that has left the ring is in its place on the platter.
+pub spec fn Upload.is_saved_on(self, platter: Platter) -> Bool {
+  opaque
+
+  every offset, byte in @given {
+    position(@file, offset) >= @written_sectors * sector_size
+      or stored(@file, platter)[offset] == byte
+  }
+}
+
+// The same upload, however much of it has been written out.
+pub spec fn Upload.is_same_as(self, other: Upload) -> Bool {
+  @name == other.name and identical(@file, other.file) and @given == other.given
 }
 
 pub fn Upload.new(take name: Text, take file: Frozen<Layout>, buffer_size: Int) -> Upload {
   require buffer_size >= 1
 
-  sectors = min(buffer_size.ceil_div(sector_size), file.block_count * file.block_sectors)
+  claim result.name == name and identical(result.file, file) and result.given.size == 0
+  claim every platter: Platter { result.is_saved_on(platter) }
+
+  sectors = min(buffer_size.ceil_div(sector_size), file.sectors)
   ring = List.filled(sectors * sector_size, u8(0))
-  Upload { name, file, received: 0, block: 0, filled_bytes: 0, written_sectors: 0, ring }
+  Upload {
+    name,
+    file,
+    received: 0,
+    block: 0,
+    filled_bytes: 0,
+    written_sectors: 0,
+    ring,
+    given: proof_only([]),
+  }
 }
 
 // How many of the file's bytes haven't been received.
@@ -33,57 +94,153 @@ pub fn Upload.is_complete(self) -> Bool {
   @missing() == 0 and @written_sectors * sector_size == @filled_bytes
 }
 
+// Whether it has a whole sector that it could write.
+pub fn Upload.is_waiting(self) -> Bool { @written_sectors < @filled_bytes / sector_size }
+
+// Padding can take this below 0.
+fn Upload.room(self) -> Int { @written_sectors * sector_size + @ring.size - @filled_bytes }
+
 // Takes as many of the bytes as there's room for, and returns how many that was.
 pub fn Upload.receive(edit self, bytes: [u8]) -> Size {
   require bytes.size <= @missing()
 
+  claim result <= bytes.size and @has_received(old self, bytes[..result])
+
   var taken: Size = 0
-  while taken < bytes.size {
-    room = @written_sectors * sector_size + @ring.size - @filled_bytes
-    if room <= 0 { break }  // Padding can take it below 0.
+  while taken < bytes.size and @room() > 0 {
+    invariant taken <= bytes.size and @has_received(old self, bytes[..taken])
+    decreases @missing() + @file.block_count - @block
 
-    at = @filled_bytes % @ring.size
-    block_end = @file.blocks.start(@block + 1)
-    size = min(min(bytes.size - taken, block_end - @received), min(room, @ring.size - at))
-    @ring[at..at + size].copy_from(bytes[taken..taken + size])
+    size = @receive_piece(bytes[taken..])
     taken += size
-    @received += size
-    @filled_bytes += size
-
-    if @missing() == 0 {
-      @filled_bytes = @filled_bytes.round_up(sector_size)
-    } else if @received == block_end {
-      @block += 1
-      @filled_bytes = @block * @file.block_sectors * sector_size
-    }
   }
 
   taken
 }
 
+spec fn Upload.has_received(self, before: Upload, bytes: [u8]) -> Bool {
+  @name == before.name
+    and identical(@file, before.file)
+    and @given == before.given + bytes
+    and every platter: Platter {
+      if before.is_saved_on(platter) { @is_saved_on(platter) }
+    }
+}
+
+// Takes bytes up to the end of the block, of the room or of the ring. That's none if the block is
+// empty, and then it just moves on to the next.
+fn Upload.receive_piece(edit self, bytes: [u8]) -> Size {
+  require 0 < bytes.size <= @missing(), @room() > 0
+
+  claim result <= bytes.size and @has_received(old self, bytes[..result])
+  claim result + @block > old @block
+
+  proof block_is_contiguous(@file, @block)
+  block_end = @file.blocks.start(@block + 1)
+  room = min(@room(), @ring.size - @filled_bytes % @ring.size)
+  size = min(min(bytes.size, block_end - @received), room)
+  put_in_ring(edit @ring, @filled_bytes, bytes[..size])
+  @given = proof_only(@given + bytes[..size])
+  @received += size
+  @filled_bytes += size
+  prove are_in_ring(@file, @given, @ring, @written_sectors * sector_size, @filled_bytes)
+
+  if @received == @file.blocks.size {
+    @filled_bytes = @filled_bytes.round_up(sector_size)
+  } else if @received == block_end {
+    @block += 1
+    @filled_bytes = @block * @file.block_sectors * sector_size
+  }
+
+  size
+}
+
+fn put_in_ring(edit ring: [u8], start: Size, bytes: [u8]) {
+  require ring.size > 0 and start % ring.size + bytes.size <= ring.size
+
+  claim every at in max(0, start + bytes.size - ring.size)..start + bytes.size {
+    slot(ring, at) == if at >= start { bytes[at - start] } else { slot(old ring, at) }
+  } by {
+    wraps_at_most_once(start, at, ring.size)
+  }
+
+  ring[start % ring.size..][..bytes.size].copy_from(bytes)
+}
+
 // Writes what's waiting, but starts no write that could end after the deadline.
 pub fn Upload.flush(edit self, edit disk: Disk, deadline: Int) {
-  claim disk.has_only_written(old disk) and disk.clock <= max(deadline, old disk.clock)
+  proved require @file.suits(disk.timing), max(deadline, disk.clock) <= end_of_time
 
-  ring_sectors = @ring.size / sector_size
-  while @written_sectors < @filled_bytes / sector_size {
-    at = @written_sectors % ring_sectors
+  claim disk.has_only_written(old disk) and disk.clock <= max(deadline, old disk.clock)
+  claim @has_flushed(old self, old disk.platter, disk.platter)
+
+  // It only leaves a sector waiting if there mightn't be time for it.
+  claim if @is_waiting() { disk.clock + disk.timing.time_for_a_sector() > deadline }
+
+  while @is_waiting() {
+    invariant disk.has_only_written(old disk) and disk.clock <= max(deadline, old disk.clock)
+    invariant @has_flushed(old self, old disk.platter, disk.platter)
+    decreases @file.sectors - @written_sectors
+
     run = @file.rest_of_run(@written_sectors)
-    waiting = @filled_bytes / sector_size - @written_sectors
-    wanted = Span { ..run, count: min(run.count, min(waiting, ring_sectors - at)) }
+    wanted = Span { ..run, count: min(run.count, @sectors_in_a_row()) }
     span = part_in_time(disk, wanted, deadline) else return
-    disk.write(span, @ring[at * sector_size..][..span.count * sector_size])
-    @written_sectors += span.count
+    @write_out(edit disk, span)
   }
+}
+
+// It has lost none of its bytes, and has changed no other file's.
+pub spec fn Upload.has_flushed(self, was: Upload, before: Platter, after: Platter) -> Bool {
+  @is_same_as(was)
+    and differ_only_in(@file, before, after)
+    and (not was.is_saved_on(before) or @is_saved_on(after))
+}
+
+// How many sectors are waiting before the ring's end.
+fn Upload.sectors_in_a_row(self) -> Int {
+  ring_sectors = @ring.size / sector_size
+  min(
+    @filled_bytes / sector_size - @written_sectors,
+    ring_sectors - @written_sectors % ring_sectors,
+  )
+}
+
+fn Upload.write_out(edit self, edit disk: Disk, span: Span) {
+  proved require @file.holds(@written_sectors, span), span.count <= @sectors_in_a_row()
+  proved require disk.can_transfer(span)
+
+  claim disk.has_only_written(old disk) and disk.has_passed(old disk, span)
+  claim @has_flushed(old self, old disk.platter, disk.platter)
+  claim @written_sectors > old @written_sectors
+
+  spec start = @written_sectors * sector_size
+  at = @written_sectors % (@ring.size / sector_size) * sector_size
+  bytes = @ring[at..][..span.count * sector_size]
+  proof sectors_wrap(@written_sectors, @ring.size)
+  prove every each in start..start + bytes.size { slot(@ring, each) == bytes[each - start] } by {
+    wraps_at_most_once(start, each, @ring.size)
+  }
+
+  disk.write(span, bytes)
+  proof write_lands(@file, @written_sectors, span, bytes, old disk.platter, disk.platter)
+  @written_sectors += span.count
 }
 
 // The longest start of the span that the disk is sure to finish by the deadline.
 fn part_in_time(disk: Disk, span: Span, deadline: Int) -> Span? {
-  claim if result is some(part) { is_in_time(disk, part, deadline) }
+  proved require disk.can_transfer(span)
+
+  claim if result is some(part) {
+    is_in_time(disk, part, deadline) and span.contains(part) and part.offset == span.offset
+  } else {
+    disk.clock + disk.timing.time_for_a_sector() > deadline
+  }
 
   var fits = 0, too_many = span.count + 1
   while fits + 1 < too_many {
+    invariant 0 <= fits < too_many <= span.count + 1
     invariant fits == 0 or is_in_time(disk, Span { ..span, count: fits }, deadline)
+    invariant too_many > 1 or not is_in_time(disk, Span { ..span, count: 1 }, deadline)
 
     count = (fits + too_many) / 2
     if is_in_time(disk, Span { ..span, count }, deadline) { fits = count } else { too_many = count }
@@ -93,5 +250,28 @@ fn part_in_time(disk: Disk, span: Span, deadline: Int) -> Span? {
 }
 
 fn is_in_time(disk: Disk, span: Span, deadline: Int) -> Bool {
+  require disk.clock <= end_of_time
+
   disk.clock + disk.timing.worst_time(disk.track, span) <= deadline
+}
+
+// Once an upload is complete, the file holds just the bytes that it was given.
+pub proof fn complete_is_stored(upload: Upload, platter: Platter) {
+  claim if upload.is_complete() and upload.is_saved_on(platter) {
+    stored(upload.file, platter) == upload.given
+  }
+}
+
+proof fn wraps_at_most_once(start: Int, at: Int, size: Int) {
+  claim if size > 0 and start >= 0 and at >= 0 {
+    moved = start % size + at - start
+    (not 0 <= moved < size or at % size == moved)
+      and (not -size <= moved < 0 or at % size == moved + size)
+  }
+}
+
+proof fn sectors_wrap(sectors: Int, ring_size: Int) {
+  require sectors >= 0, ring_size > 0, ring_size % sector_size == 0
+
+  claim sectors * sector_size % ring_size == sectors % (ring_size / sector_size) * sector_size
 }
