@@ -84,7 +84,7 @@ pub fn Scheduler.admit(edit self, files: [Frozen<Layout>]) -> Playback fails Bus
   playback = Playback(@admitted)
   @admitted += 1
   for track, file in files {
-    @streams.push(Stream.new(playback, track, file, @disk.timing, @rounds_done + 1))
+    @streams.push(Stream.new(playback, track, file, @disk, @rounds_done + 1))
   }
 
   playback

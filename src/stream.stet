@@ -1,8 +1,11 @@
 // One file that's playing. Its buffer has two halves: in each round the player drains one while the
 // disk fills the other.
 
+must only panic explicitly
+
+import ./contents { block_is_contiguous, span_has_bytes, stored }
 import ./disk { Disk }
-import ./geometry { Span, Timing, sector_size }
+import ./geometry { Span, sector_size }
 import ./layout { Layout }
 
 // A film and the tracks that were admitted with it.
@@ -18,33 +21,59 @@ pub type Stream {
   pub readonly file: Frozen<Layout>,
   pub readonly share: Int,  // The time that each round promises it.
   pub readonly first_round: Int,  // The round in which block 0 plays.
-  pub readonly loaded: Size,  // How many blocks have been read.
+  pub readonly loaded: Int,  // How many blocks have been read.
   pub readonly next: Span,  // The block to read next, or the last one once they've all been read.
   buffer: List<u8>,
+  pub readonly contents: ProofOnly<List<u8>>,  // What its file held when it was admitted.
 }
   // The buffer is two rounds of the stream's data, each rounded up by less than a sector.
   claim @buffer.size == 2 * @file.block_sectors * sector_size
   claim (@buffer.size - 2 * sector_size) * 1_000_000 < 2 * @file.blocks.rate * @file.blocks.round
 
   claim @next.count == @file.block_sectors and any run in @file.runs { run.span.zone == @next.zone }
+  claim 0 <= @loaded <= @file.block_count and @contents.size == @file.blocks.size
+  claim @loaded == @file.block_count or @file.holds(@loaded * @file.block_sectors, @next)
+
+  // It has the last two blocks that were read.
+  claim every block in max(0, @loaded - 2)..@loaded {
+    is_buffered(@file, @contents, @buffer, block)
+  }
+
+spec fn is_buffered(file: Layout, contents: [u8], buffer: [u8], block: Int) -> Bool {
+  opaque
+
+  0 <= block < file.block_count and {
+    start = file.blocks.start(block)
+    half = if block % 2 == 0 { 0 } else { buffer.size / 2 }
+    every offset in start..file.blocks.start(block + 1) {
+      buffer.get(half + offset - start) == contents.get(offset)
+    }
+  }
+}
 
 pub fn Stream.new(
   playback: Playback,
   track: Size,
   take file: Frozen<Layout>,
-  timing: Timing,
+  disk: Disk,
   first_round: Int,
 ) -> Stream {
-  share = file.share(timing)
+  claim identical(result.file, file) and result.contents == stored(file, disk.platter)
+  claim result.playback == playback and result.track == track and result.first_round == first_round
+  claim result.loaded == 0 and result.share == file.share(disk.timing)
+
+  contents: ProofOnly<List<u8>> = proof_only(stored(file, disk.platter))
+  share = file.share(disk.timing)
   next = file.block_span(0)
   buffer = List.filled(file.buffer_size(), u8(0))
-  Stream { playback, track, file, share, first_round, loaded: 0, next, buffer }
+  Stream { playback, track, file, share, first_round, loaded: 0, next, buffer, contents }
 }
 
 pub fn Stream.has_unread(self) -> Bool { @loaded < @file.block_count }
 
 pub fn Stream.load(edit self, edit disk: Disk) {
   require @has_unread()
+  proved require disk.can_transfer(@next), stored(@file, disk.platter) == @contents
 
   // A block only counts as loaded once the disk has read it.
   claim Disk.read.calls.size == 1 and @loaded == old @loaded + 1
@@ -52,19 +81,47 @@ pub fn Stream.load(edit self, edit disk: Disk) {
   claim disk.has_only_read(old disk) and disk.has_passed(old disk, old @next)
   claim if @has_unread() { @next == @file.block_span(@loaded) }
 
+  proof block_is_contiguous(@file, @loaded)
+  proof span_has_bytes(@file, @loaded * @file.block_sectors, @next, disk.platter)
+  at = @place_of(@loaded)
   half = @buffer.size / 2
-  disk.read(@next, edit @buffer[@loaded % 2 * half..][..half])
+  disk.read(@next, edit @buffer[at..at + half])
+  prove is_buffered(@file, @contents, @buffer, @loaded)
   @loaded += 1
-  if @has_unread() { @next = @file.block_span(@loaded) }
+  if @loaded < @file.block_count { @next = @file.block_span(@loaded) }
 }
 
 // Hands the player a block.
-pub fn Stream.play(self, block: Size, deliver: fn(Cue, [u8])) {
+pub fn Stream.play(self, block: Int, deliver: fn(Cue, [u8])) {
   // The block has been read, and the one after next hasn't been read over it.
-  proved require block < @loaded <= block + 2
+  proved require 0 <= block < @loaded <= block + 2
 
+  claim hand_over.calls.size == 1
+  claim any hand_over(cue, bytes, _) returned _ { @is_block(block, cue, bytes) }
+  claim every hand_over(cue, bytes, _) returned _ { @is_block(block, cue, bytes) }
+
+  proof block_is_contiguous(@file, block)
   offset = @file.blocks.start(block)
   size = @file.blocks.start(block + 1) - offset
   cue = Cue { playback: @playback, track: @track, offset, is_last: block + 1 == @file.block_count }
-  deliver(cue, @buffer[block % 2 * (@buffer.size / 2)..][..size])
+  hand_over(cue, @buffer[@place_of(block)..][..size], deliver)
+}
+
+// Claims can't name a closure's calls, so every delivery goes through here.
+pub fn hand_over(cue: Cue, bytes: [u8], deliver: fn(Cue, [u8])) { deliver(cue, bytes) }
+
+// The cue and the bytes are those of this block of the stream.
+pub spec fn Stream.is_block(self, block: Int, cue: Cue, bytes: [u8]) -> Bool {
+  0 <= block < @file.block_count
+    and cue.playback == @playback
+    and cue.track == @track
+    and cue.offset == @file.blocks.start(block)
+    and cue.is_last == (block == @file.block_count - 1)
+    and cue.offset + bytes.size == @file.blocks.start(block + 1)
+    and appears_at(@contents, bytes, cue.offset)
+}
+
+// Where a block goes in the buffer.
+fn Stream.place_of(self, block: Int) -> Size {
+  if block % 2 == 0 { 0 } else { @buffer.size / 2 }
 }

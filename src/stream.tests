@@ -12,7 +12,7 @@ test "a block stays in the buffer while the next one is read" {
     disk.write(file.block_span(block), List.filled(1024, u8(block + 1)))
   }
 
-  var stream = Stream.new(Playback(7), 1, Frozen.of(file), geometry.timing, 1)
+  var stream = Stream.new(Playback(7), 1, Frozen.of(file), disk, 1)
   var played = List<u8>(), cues = List<Cue>()
   stream.load(edit disk)
   for block in 0..3 {
