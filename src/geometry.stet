@@ -93,6 +93,10 @@ pub fn Timing.depth(self, track: Sectors) -> Int {
   track * @stroke / @tracks
 }
 
+pub proof fn depth_grows(timing: Timing, outer: Sectors, inner: Sectors) {
+  claim if outer <= inner { timing.depth(outer) <= timing.depth(inner) }
+}
+
 pub fn Timing.seek_time(self, from_track: Sectors, to_track: Sectors) -> Int {
   @settle + (@depth(to_track) - @depth(from_track)).abs()
 }

@@ -147,6 +147,8 @@ pub fn Layout.share(self, timing: Timing) -> Int {
 }
 
 pub spec fn Layout.costs_at_most(self, timing: Timing, share: Int) -> Bool {
+  opaque
+
   every run in @runs { timing.share(run.span.zone, @block_sectors) <= share }
 }
 

@@ -1,9 +1,13 @@
 // Decides who may play, and shares out the disk's time in rounds.
 
+must only panic explicitly
+
 import ./blocks { RoundLength }
-import ./disk { Disk, Pace }
-import ./geometry { Timing, share_covers_read }
+import ./contents { stored }
+import ./disk { Disk, Pace, end_of_time }
+import ./geometry { Timing, depth_grows, share_covers_read }
 import ./layout { Layout }
+import ./platter { Platter }
 import ./stream { Cue, Playback, Stream }
 import ./upload { Upload }
 
@@ -22,12 +26,13 @@ pub type Scheduler {
 }
   // A round is never overbooked, and each stream's share covers the slowest of its blocks.
   claim promise(@disk.timing, @streams) <= @round
-  claim every stream in @streams {
-    stream.share >= 0 and stream.file.costs_at_most(@disk.timing, stream.share)
-  }
+  claim every stream in @streams { is_paid_for(stream, @disk.timing) }
+
+  // No file has changed since its stream was admitted.
+  claim every stream in @streams { stored(stream.file, @disk.platter) == stream.contents }
 
   // No round has run late, or lasts longer than the blocks that play in it.
-  claim @disk.clock == @rounds_done * @round
+  claim @disk.clock == @rounds_done * @round and @disk.clock <= end_of_time
   claim every stream in @streams { stream.file.blocks.round == @round }
 
   // No stream runs dry: as a round begins, the block that plays in it has been read.
@@ -43,13 +48,19 @@ spec fn promise(timing: Timing, streams: [Stream]) -> Int {
   if streams.size == 0 { 0 } else { timing.sweep_travel() + streams.sum(stream => stream.share) }
 }
 
+spec fn is_paid_for(stream: Stream, timing: Timing) -> Bool {
+  stream.share >= 0
+    and stream.file.costs_at_most(timing, stream.share)
+    and stream.file.suits(timing)
+}
+
 pub fn Scheduler.new(timing: Timing, pace: Pace, round: RoundLength) -> Scheduler {
   Scheduler { round, rounds_done: 0, disk: Disk.new(timing, pace), streams: [], admitted: 0 }
 }
 
 // How much of the next round belongs to playback.
 pub fn Scheduler.promised(self) -> Int {
-  claim result == promise(@disk.timing, @streams)
+  claim result == promise(@disk.timing, @streams) and 0 <= result <= @round
 
   if @streams.is_empty() { 0 } else { @disk.timing.sweep_travel() + @shares() }
 }
@@ -60,6 +71,7 @@ fn Scheduler.shares(self) -> Int { @streams.sum(stream => stream.share) }
 // one after.
 pub fn Scheduler.admit(edit self, files: [Frozen<Layout>]) -> Playback fails Busy {
   require not files.is_empty(), files.all(file => file.blocks.round == @round)
+  proved require every file in files { file.suits(@disk.timing) }
 
   // It's refused only if the worst case doesn't fit, and a refusal changes nothing.
   claim fails == (old @round_with(files) > @round)
@@ -79,11 +91,18 @@ pub fn Scheduler.admit(edit self, files: [Frozen<Layout>]) -> Playback fails Bus
   }
 
   needed = @round_with(files)
-  if needed > @round { fail Busy { needed: needed * 1us, round: @round * 1us } }
+  if needed > @round {
+    // It takes billions of tracks to pass 64 bits, and so long a Duration already means forever.
+    fail Busy { needed: (Int.of(needed) else Int.max_value()) * 1us, round: @round * 1us }
+  }
 
   playback = Playback(@admitted)
   @admitted += 1
   for track, file in files {
+    invariant @streams.sum(stream => stream.share)
+      == (old @streams).sum(stream => stream.share)
+        + files[..track].sum(each => each.share(@disk.timing))
+
     @streams.push(Stream.new(playback, track, file, @disk, @rounds_done + 1))
   }
 
@@ -91,9 +110,14 @@ pub fn Scheduler.admit(edit self, files: [Frozen<Layout>]) -> Playback fails Bus
 }
 
 // The longest that a round's reads could take if these files played too.
-pub fn Scheduler.round_with(self, files: [Frozen<Layout>]) -> Int {
+pub fn Scheduler.round_with(self, files: [Frozen<Layout>]) -> i128 {
+  claim result
+    == @disk.timing.sweep_travel()
+      + @streams.sum(stream => stream.share)
+      + files.sum(file => file.share(@disk.timing))
+
   timing = @disk.timing
-  timing.sweep_travel() + @shares() + files.sum(file => file.share(timing))
+  i128(timing.sweep_travel() + @shares()) + files.sum(file => i128(file.share(timing)))
 }
 
 // No two files share a run, so the first one tells them apart.
@@ -117,7 +141,11 @@ pub fn Scheduler.run_round(
   edit uploads: [Upload],
   deliver: fn(Cue, [u8]),
 ) -> RoundReport {
+  proved require can_copy(uploads, @disk.timing, @disk.platter)
+  proved require every stream in @streams { is_apart_from(stream.file, uploads) }
+
   claim @rounds_done == old @rounds_done + 1
+  claim @round == old @round and @disk.timing == old @disk.timing
   claim result.reading <= result.promised and result.promised.micros() == (old self).promised()
 
   // The report gives the times that the disk itself counted.
@@ -128,6 +156,15 @@ pub fn Scheduler.run_round(
   claim result.promised.micros() + result.uploading.micros() <= @round
   claim before Disk.read(_, _, _) { Disk.write never called }
 
+  // They lose no bytes and change no other file, and only wait if that time has run out.
+  claim have_copied(old uploads, uploads, old @disk.platter, @disk.platter)
+  claim every upload in uploads {
+    if upload.is_waiting() {
+      result.promised.micros() + result.uploading.micros() + @disk.timing.time_for_a_sector()
+        > @round
+    }
+  }
+
   // No stream is dropped before its last block has played.
   claim every before in old @streams {
     if @rounds_done < before.first_round + before.file.block_count {
@@ -135,35 +172,26 @@ pub fn Scheduler.run_round(
     }
   }
 
+  // And none appears from nowhere.
+  claim every after in @streams {
+    any before in old @streams { is_topped_up(before, after) }
+  }
+
+  if @disk.clock > end_of_time - @round { clock_has_run_out() }
   now = @rounds_done
   start = @disk.clock
   promised = @promised()
 
-  @streams.sort_by(stream => stream.next.first_track())
-  spec sorted = @streams
-  prove every stream in sorted {
-    stream.file.blocks.round == @round
-      and stream.loaded == now - stream.first_round + 1
-      and stream.loaded <= stream.file.block_count
-  }
-
-  sweep(edit @streams, edit @disk)
+  top_up(edit @streams, edit @disk)
   prove every stream in @streams {
     stream.file.blocks.round == @round
       and stream.loaded == min(now - stream.first_round + 2, stream.file.block_count)
-      and stream.share >= 0
-      and stream.file.costs_at_most(@disk.timing, stream.share)
+      and 0 <= now - stream.first_round + 1 <= stream.file.block_count
+      and is_paid_for(stream, @disk.timing)
+      and is_apart_from(stream.file, uploads)
+      and stored(stream.file, @disk.platter) == stream.contents
   }
 
-  prove every before in sorted {
-    any after in @streams { is_topped_up(before, after) }
-  }
-
-  prove every before in old @streams {
-    any after in @streams { is_topped_up(before, after) }
-  }
-
-  prove @streams.sum(stream => stream.share) == (old @streams).sum(stream => stream.share)
   reading = @disk.clock - start
 
   copy_in_background(edit uploads, now, edit @disk, @round - promised)
@@ -179,15 +207,46 @@ pub fn Scheduler.run_round(
   RoundReport { promised: promised * 1us, reading: reading * 1us, uploading: uploading * 1us }
 }
 
-// Reads each stream's next block, in one pass from the outer edge inward.
-fn sweep(edit streams: [Stream], edit disk: Disk) {
-  proved require every i in 1..streams.size {
-    streams[i - 1].next.first_track() <= streams[i].next.first_track()
+pub fn clock_has_run_out() -> never {
+  panic("the disk has run for 146,000 years of simulated time")
+}
+
+// Reads each stream's next block.
+fn top_up(edit streams: [Stream], edit disk: Disk) {
+  proved require can_read(streams, disk)
+
+  claim disk.has_only_read(old disk)
+  claim disk.clock <= old disk.clock + promise(disk.timing, old streams)
+  claim streams.sum(stream => stream.share) == (old streams).sum(stream => stream.share)
+  claim every before in old streams {
+    any after in streams { is_topped_up(before, after) }
   }
 
-  proved require every stream in streams {
-    stream.share >= 0 and stream.file.costs_at_most(disk.timing, stream.share)
+  claim every after in streams {
+    any before in old streams { is_topped_up(before, after) }
   }
+
+  streams.sort_by(stream => stream.next.first_track())
+  spec sorted = streams
+  sweep(edit streams, edit disk)
+  prove every before in sorted {
+    any after in streams { is_topped_up(before, after) }
+  }
+}
+
+spec fn can_read(streams: [Stream], disk: Disk) -> Bool {
+  disk.clock + promise(disk.timing, streams) <= end_of_time and every stream in streams {
+    is_paid_for(stream, disk.timing) and stored(stream.file, disk.platter) == stream.contents
+  }
+}
+
+// Makes the reads in one pass from the outer edge inward.
+fn sweep(edit streams: [Stream], edit disk: Disk) {
+  proved require every j, later in streams {
+    every i in 0..j { streams[i].next.first_track() <= later.next.first_track() }
+  }
+
+  proved require can_read(streams, disk)
 
   claim disk.has_only_read(old disk)
   claim disk.clock <= old disk.clock + promise(disk.timing, old streams)
@@ -202,7 +261,10 @@ fn sweep(edit streams: [Stream], edit disk: Disk) {
     invariant disk.has_only_read(old disk) and 0 <= reached <= timing.stroke
     invariant every j in 0..i { is_topped_up((old streams)[j], streams[j]) }
     invariant every j in i..streams.size { identical(streams[j], (old streams)[j]) }
-    invariant every j in i..streams.size { reached <= timing.depth(streams[j].next.first_track()) }
+    invariant every j in i..streams.size {
+      reached <= timing.depth((old streams)[j].next.first_track())
+    }
+
     invariant i > 0 or disk.clock == old disk.clock
 
     // The time so far, and the arm's way back to `reached`, are paid for by one stroke to get to
@@ -210,7 +272,19 @@ fn sweep(edit streams: [Stream], edit disk: Disk) {
     invariant disk.clock - old disk.clock + (timing.depth(disk.track) - reached).abs()
       <= timing.stroke + reached + (old streams)[..i].sum(stream => stream.share)
 
+    prove identical(streams[i], (old streams)[i]) and is_paid_for(streams[i], timing)
+    prove (old streams)[..i].sum(stream => stream.share)
+      <= (old streams).sum(stream => stream.share)
     if streams[i].has_unread() {
+      prove disk.clock <= end_of_time
+      proof next_is_paid_for(streams[i], timing)
+      prove every j in i..streams.size {
+        timing.depth(streams[i].next.first_track())
+          <= timing.depth((old streams)[j].next.first_track())
+      } by {
+        depth_grows(timing, streams[i].next.first_track(), (old streams)[j].next.first_track())
+      }
+
       proof share_covers_read(timing, disk.track, streams[i].next)
       spec reached = timing.depth(streams[i].next.first_track())
       streams[i].load(edit disk)
@@ -220,7 +294,7 @@ fn sweep(edit streams: [Stream], edit disk: Disk) {
 
 // Drops the streams whose last block plays in this round.
 fn drop_finished(edit streams: List<Stream>, now: Size) {
-  proved require every stream in streams { stream.share >= 0 }
+  proved require every stream in streams { stream.share >= 0 and stream.first_round <= now + 1 }
 
   claim streams.sum(stream => stream.share) <= (old streams).sum(stream => stream.share)
   claim every stream in streams {
@@ -239,20 +313,74 @@ fn drop_finished(edit streams: List<Stream>, now: Size) {
 
 // The uploads take turns to go first, so that a long one doesn't hold up the rest.
 fn copy_in_background(edit uploads: [Upload], turn: Size, edit disk: Disk, leftover: Size) {
-  claim disk.has_only_written(old disk) and disk.clock <= old disk.clock + leftover
+  proved require can_copy(uploads, disk.timing, disk.platter), disk.clock + leftover <= end_of_time
 
+  claim disk.has_only_written(old disk) and disk.clock <= old disk.clock + leftover
+  claim have_copied(old uploads, uploads, old disk.platter, disk.platter)
+  claim every upload in uploads {
+    if upload.is_waiting() {
+      disk.clock + disk.timing.time_for_a_sector() > old disk.clock + leftover
+    }
+  }
+
+  if uploads.is_empty() { return }
   deadline = disk.clock + leftover
-  for i in 0..uploads.size {
-    uploads[(turn + i) % uploads.size].flush(edit disk, deadline)
+  first = turn % uploads.size
+  for at in first..first + uploads.size {
+    invariant disk.has_only_written(old disk) and disk.clock <= deadline
+    invariant have_copied(old uploads, uploads, old disk.platter, disk.platter)
+    invariant every j, upload in uploads {
+      if (first <= j < at or j + uploads.size < at) and upload.is_waiting() {
+        disk.clock + disk.timing.time_for_a_sector() > deadline
+      }
+    }
+
+    i = if at < uploads.size { at } else { at - uploads.size }
+    uploads[i].flush(edit disk, deadline)
   }
 }
 
+// Each upload has room of its own on this disk, and what it has written is still there.
+pub spec fn can_copy(uploads: [Upload], timing: Timing, platter: Platter) -> Bool {
+  every i, upload in uploads {
+    upload.file.suits(timing)
+      and upload.is_saved_on(platter)
+      and every j, other in uploads { i == j or upload.file.is_apart(other.file) }
+  }
+}
+
+pub spec fn is_apart_from(file: Layout, uploads: [Upload]) -> Bool {
+  every upload in uploads { file.is_apart(upload.file) }
+}
+
+// They're the same uploads, what they've written is on the platter, and no other file has changed.
+pub spec fn have_copied(
+  were: [Upload],
+  uploads: [Upload],
+  before: Platter,
+  after: Platter,
+) -> Bool {
+  uploads.size == were.size
+    and (every i, upload in uploads { upload.is_same_as(were[i]) and upload.is_saved_on(after) })
+    and every file: Layout {
+      if is_apart_from(file, were) { stored(file, after) == stored(file, before) }
+    }
+}
+
 // The same stream, with one more block read unless it had them all.
-spec fn is_topped_up(before: Stream, after: Stream) -> Bool {
+pub spec fn is_topped_up(before: Stream, after: Stream) -> Bool {
   after.loaded == before.loaded + (if before.loaded < before.file.block_count { 1 } else { 0 })
     and identical(after.file, before.file)
     and after.playback == before.playback
     and after.track == before.track
+    and after.contents == before.contents
     and after.share == before.share
     and after.first_round == before.first_round
+}
+
+proof fn next_is_paid_for(stream: Stream, timing: Timing) {
+  require is_paid_for(stream, timing)
+
+  claim timing.reaches(stream.next.zone) and stream.next.first_track() < timing.tracks
+  claim timing.share(stream.next.zone, stream.next.count) <= stream.share
 }

@@ -54,11 +54,14 @@ spec fn slot(ring: [u8], at: Int) -> u8 {
 
 // Each byte that has left the ring is in its place on the platter.
 pub spec fn Upload.is_saved_on(self, platter: Platter) -> Bool {
+  @is_saved_in(stored(@file, platter))
+}
+
+spec fn Upload.is_saved_in(self, contents: [u8]) -> Bool {
   opaque
 
   every offset, byte in @given {
-    position(@file, offset) >= @written_sectors * sector_size
-      or stored(@file, platter)[offset] == byte
+    position(@file, offset) >= @written_sectors * sector_size or contents.get(offset) == byte
   }
 }
 
