@@ -4,14 +4,18 @@
 
 pub module
 
+must only panic explicitly
+
 import ./src/blocks { Blocks, FileSize, Rate, RoundLength }
+import ./src/contents { stored }
 import ./src/disk
-import ./src/geometry { Geometry, sector_size }
+import ./src/geometry { Geometry, Timing, sector_size }
 import ./src/layout { Layout }
-import ./src/scheduler { Scheduler }
+import ./src/platter { Platter }
+import ./src/scheduler { Scheduler, is_apart_from }
 import ./src/space { Edge, FreeSpace }
-import ./src/stream
-import ./src/upload { Upload }
+import ./src/stream { Stream }
+import ./src/upload { Upload, complete_is_stored }
 
 pub type Playback = stream.Playback
 
@@ -103,7 +107,11 @@ pub data FileInfo {
   buffer_size: Int,  // The memory that playing it takes.
 }
 
-type File { layout: Frozen<Layout>, is_ready: Bool }
+type File {
+  layout: Frozen<Layout>,
+  is_ready: Bool,
+  given: ProofOnly<List<u8>>,  // All the bytes that `write` has taken for it.
+}
 
 // It's unique, since a copy made by accident would copy everything on the disk.
 pub unique type Volume {
@@ -113,6 +121,54 @@ pub unique type Volume {
   files: Map<Text, File>,
   uploads: List<Upload>,
   scheduler: Scheduler,
+}
+  claim @settings.upload_buffer >= 1
+  claim @geometry.timing == @scheduler.disk.timing and @space.is_on(@geometry.timing)
+  claim every _, file in @files {
+    file.layout.suits(@geometry.timing) and file.layout.blocks.round == @scheduler.round
+  }
+
+  // No two files overlap, none of their sectors is free, and every other sector is.
+  claim are_apart(@files)
+  claim every _, file in @files { file.layout.is_taken_in(@space) }
+  claim @space.sectors + @files.values().sum(file => file.layout.sectors)
+    == @geometry.zones.sum(zone => zone.sectors())
+
+  // A ready file holds just what it was given. Each of the others has one upload.
+  claim are_stored(@files, @scheduler.disk.platter)
+  claim are_uploading(@uploads, @files)
+  claim every upload in @uploads { upload.is_saved_on(@scheduler.disk.platter) }
+
+  // Each stream plays a ready file.
+  claim every each in @scheduler.streams { has_ready(@files, each.file) }
+
+spec fn are_apart(files: Map<Text, File>) -> Bool {
+  every name, file in files {
+    every other_name, other in files { name == other_name or file.layout.is_apart(other.layout) }
+  }
+}
+
+spec fn are_stored(files: Map<Text, File>, platter: Platter) -> Bool {
+  every _, file in files {
+    if file.is_ready { stored(file.layout, platter) == file.given }
+  }
+}
+
+spec fn are_uploading(uploads: [Upload], files: Map<Text, File>) -> Bool {
+  (every name, file in files {
+    file.is_ready or any upload in uploads { upload.name == name }
+  })
+    and every i, upload in uploads {
+      files.get(upload.name) is some(file)
+        and not file.is_ready
+        and identical(file.layout, upload.file)
+        and file.given == upload.given
+        and every j in 0..i { uploads[j].name != upload.name }
+    }
+}
+
+spec fn has_ready(files: Map<Text, File>, wanted: Layout) -> Bool {
+  any _, file in files { file.is_ready and identical(file.layout, wanted) }
 }
 
 pub fn Volume.new(model: DiskModel, settings: Settings = Settings {}) -> Volume fails SetupError {
@@ -157,7 +213,7 @@ pub fn Volume.create(edit self, name: Str, size: Int, rate: Int) fails FileError
     }
   }
 
-  file = File { layout: Frozen.of(placed), is_ready: false }
+  file = File { layout: Frozen.of(placed), is_ready: false, given: proof_only([]) }
   @uploads.push(Upload.new(name, file.layout, @settings.upload_buffer))
   @files[name] = file
 }
@@ -165,14 +221,16 @@ pub fn Volume.create(edit self, name: Str, size: Int, rate: Int) fails FileError
 // Adds a file's next bytes, as many as its upload buffer has room for, and returns how many that
 // was. Offer the rest again after a round. The file is ready once a round has written the last.
 pub fn Volume.write(edit self, name: Str, bytes: [u8]) -> Size fails FileError {
-  if not @files.has(name) { fail :not_found }
+  edit file = @files.get(name) else fail :not_found
   edit upload = @uploads.first_where(each => each.name == name) else {
     if bytes.is_empty() { return 0 }
     fail :too_many_bytes
   }
 
   if bytes.size > upload.missing() { fail :too_many_bytes }
-  upload.receive(bytes)
+  taken = upload.receive(bytes)
+  file.given = proof_only(upload.given)
+  taken
 }
 
 // Deletes a file, or gives up on its upload.
@@ -225,15 +283,80 @@ pub fn Volume.promised(self) -> Duration { @scheduler.promised() * 1us }
 
 // Runs one round, and calls `deliver` with the bytes that each stream plays in it.
 pub fn Volume.run_round(edit self, deliver: fn(Cue, [u8])) -> RoundReport {
+  prove every _, file in @files {
+    if file.is_ready { is_apart_from(file.layout, @uploads) }
+  }
+
   report = @scheduler.run_round(edit @uploads, deliver)
-  for upload in @uploads {
+  prove are_stored(@files, @scheduler.disk.platter)
+  finish_uploads(edit @uploads, edit @files)
+  report
+}
+
+// Makes each complete upload a ready file.
+fn finish_uploads(edit uploads: List<Upload>, edit files: Map<Text, File>) {
+  proved require are_uploading(uploads, files)
+
+  claim are_uploading(uploads, files)
+  claim every upload in uploads {
+    not upload.is_complete() and any before in old uploads { identical(before, upload) }
+  }
+
+  claim are_marked(old files, files, old uploads)
+  claim if are_apart(old files) { are_apart(files) }
+  claim every platter: Platter {
+    if are_stored(old files, platter)
+        and every upload in old uploads { upload.is_saved_on(platter) } {
+      are_stored(files, platter)
+    }
+  } by {
+    marked_are_stored(old files, files, old uploads, platter)
+  }
+
+  for i, upload in uploads {
+    invariant are_marked(old files, files, uploads[..i])
+
     if upload.is_complete() {
-      @files[upload.name] = File { layout: upload.file, is_ready: true }
+      files[upload.name] = File { layout: upload.file, is_ready: true, given: upload.given }
     }
   }
 
-  @uploads.retain(upload => not upload.is_complete())
-  report
+  uploads.retain(upload => not upload.is_complete())
+}
+
+// They're the same files, except that those whose uploads are complete have become ready.
+spec fn are_marked(before: Map<Text, File>, after: Map<Text, File>, uploads: [Upload]) -> Bool {
+  after.values().sum(file => file.layout.sectors)
+      == before.values().sum(file => file.layout.sectors)
+    and (every name, _ in before { after.has(name) })
+    and every name, file in after {
+      before.get(name) is some(was)
+        and identical(file.layout, was.layout)
+        and file.given == was.given
+        and file.is_ready
+          == (was.is_ready
+            or any upload in uploads { upload.name == name and upload.is_complete() })
+    }
+}
+
+proof fn marked_are_stored(
+  before: Map<Text, File>,
+  after: Map<Text, File>,
+  uploads: [Upload],
+  platter: Platter,
+) {
+  require are_marked(before, after, uploads),
+    are_uploading(uploads, before),
+    are_stored(before, platter)
+  require every upload in uploads { upload.is_saved_on(platter) }
+
+  claim are_stored(after, platter)
+
+  prove every upload in uploads {
+    if upload.is_complete() { stored(upload.file, platter) == upload.given }
+  } by {
+    complete_is_stored(upload, platter)
+  }
 }
 
 pub fn Volume.is_ready(self, name: Str) -> Bool { @files.get(name) is some(file) and file.is_ready }

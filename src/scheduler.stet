@@ -70,8 +70,8 @@ fn Scheduler.shares(self) -> Int { @streams.sum(stream => stream.share) }
 // Starts all of the files, or none. Their first blocks are read in the next round, and play in the
 // one after.
 pub fn Scheduler.admit(edit self, files: [Frozen<Layout>]) -> Playback fails Busy {
-  require not files.is_empty(), files.all(file => file.blocks.round == @round)
-  proved require every file in files { file.suits(@disk.timing) }
+  require not files.is_empty()
+  proved require every file in files { file.blocks.round == @round and file.suits(@disk.timing) }
 
   // It's refused only if the worst case doesn't fit, and a refusal changes nothing.
   claim fails == (old @round_with(files) > @round)
