@@ -8,7 +8,7 @@ import ./disk { Disk, Pace, end_of_time }
 import ./geometry { Timing, depth_grows, share_covers_read }
 import ./layout { Layout }
 import ./platter { Platter }
-import ./stream { Cue, Playback, Stream }
+import ./stream { Cue, Playback, Stream, hand_over }
 import ./upload { Upload }
 
 // The round that a refused playback would have needed, beside the one that there is.
@@ -41,11 +41,24 @@ pub type Scheduler {
       and stream.loaded <= stream.file.block_count
   }
 
+  // A playback and a track name just one stream.
+  claim are_distinct(@streams) and every stream in @streams { Int(stream.playback) < @admitted }
+
   // Only a round uses the disk.
   claim every pub method except [run_round] { identical(@disk, old @disk) }
 
 spec fn promise(timing: Timing, streams: [Stream]) -> Int {
   if streams.size == 0 { 0 } else { timing.sweep_travel() + streams.sum(stream => stream.share) }
+}
+
+spec fn are_distinct(streams: [Stream]) -> Bool {
+  opaque
+
+  every i, one in streams {
+    every j, other in streams {
+      i == j or one.playback != other.playback or one.track != other.track
+    }
+  }
 }
 
 spec fn is_paid_for(stream: Stream, timing: Timing) -> Bool {
@@ -165,6 +178,8 @@ pub fn Scheduler.run_round(
     }
   }
 
+  claim are_served(old @streams, old @rounds_done)
+
   // No stream is dropped before its last block has played.
   claim every before in old @streams {
     if @rounds_done < before.first_round + before.file.block_count {
@@ -197,10 +212,7 @@ pub fn Scheduler.run_round(
   copy_in_background(edit uploads, now, edit @disk, @round - promised)
   uploading = @disk.clock - start - reading
 
-  for stream in @streams {
-    if now >= stream.first_round { stream.play(now - stream.first_round, deliver) }
-  }
-
+  play_blocks(@streams, now, deliver)
   drop_finished(edit @streams, now)
   @disk.idle_until(start + @round)
   @rounds_done += 1
@@ -218,6 +230,8 @@ fn top_up(edit streams: [Stream], edit disk: Disk) {
   claim disk.has_only_read(old disk)
   claim disk.clock <= old disk.clock + promise(disk.timing, old streams)
   claim streams.sum(stream => stream.share) == (old streams).sum(stream => stream.share)
+  claim if are_distinct(old streams) { are_distinct(streams) }
+  claim every now: Size { due_count(streams, now) == due_count(old streams, now) }
   claim every before in old streams {
     any after in streams { is_topped_up(before, after) }
   }
@@ -292,11 +306,45 @@ fn sweep(edit streams: [Stream], edit disk: Disk) {
   }
 }
 
+fn play_blocks(streams: [Stream], now: Size, deliver: fn(Cue, [u8])) {
+  proved require every stream in streams {
+    now < stream.first_round
+      or now - stream.first_round < stream.loaded <= now - stream.first_round + 2
+  }
+
+  claim are_served(streams, now)
+
+  for i, stream in streams {
+    invariant are_served(streams[..i], now)
+
+    if now >= stream.first_round { stream.play(now - stream.first_round, deliver) }
+  }
+}
+
+// Each stream that has started was handed its block for this round, once, and nothing else was
+// handed over.
+pub spec fn are_served(streams: [Stream], now: Int) -> Bool {
+  hand_over.calls.size == due_count(streams, now)
+    and (every stream in streams {
+      now < stream.first_round or any hand_over(cue, bytes, _) returned _ {
+        stream.is_block(now - stream.first_round, cue, bytes)
+      }
+    })
+    and every hand_over(cue, bytes, _) returned _ {
+      any stream in streams { stream.is_block(now - stream.first_round, cue, bytes) }
+    }
+}
+
+spec fn due_count(streams: [Stream], now: Int) -> Int {
+  streams.count(stream => stream.first_round <= now)
+}
+
 // Drops the streams whose last block plays in this round.
 fn drop_finished(edit streams: List<Stream>, now: Size) {
   proved require every stream in streams { stream.share >= 0 and stream.first_round <= now + 1 }
 
   claim streams.sum(stream => stream.share) <= (old streams).sum(stream => stream.share)
+  claim if are_distinct(old streams) { are_distinct(streams) }
   claim every stream in streams {
     now + 1 < stream.first_round + stream.file.block_count
       and any before in old streams { identical(before, stream) }
