@@ -10,11 +10,11 @@ import ./src/blocks { Blocks, FileSize, Rate, RoundLength }
 import ./src/contents { stored }
 import ./src/disk
 import ./src/geometry { Geometry, Timing, sector_size }
-import ./src/layout { Layout }
+import ./src/layout { Layout, can_feed, has_room }
 import ./src/platter { Platter }
 import ./src/scheduler { Scheduler, is_apart_from }
 import ./src/space { Edge, FreeSpace }
-import ./src/stream { Stream }
+import ./src/stream
 import ./src/upload { Upload, complete_is_stored }
 
 pub type Playback = stream.Playback
@@ -142,6 +142,23 @@ pub unique type Volume {
   // Each stream plays a ready file.
   claim every each in @scheduler.streams { has_ready(@files, each.file) }
 
+  // Only a round uses the disk, and managing files leaves the running streams alone.
+  claim every pub method except [run_round] { identical(@scheduler.disk, old @scheduler.disk) }
+  claim every pub method except [play, stop, run_round] { identical(@scheduler, old @scheduler) }
+
+  // A ready file stays just as it is until it's removed.
+  claim every pub method except [remove] {
+    every title, file in old @files {
+      if file.is_ready { identical(@files.get(title), some(file)) }
+    }
+  }
+
+spec fn differ_only_at(name: Str, before: Map<Text, File>, after: Map<Text, File>) -> Bool {
+  every other: Text {
+    other == name or identical(after.get(other), before.get(other))
+  }
+}
+
 spec fn are_apart(files: Map<Text, File>) -> Bool {
   every name, file in files {
     every other_name, other in files { name == other_name or file.layout.is_apart(other.layout) }
@@ -191,6 +208,33 @@ pub fn Volume.new(model: DiskModel, settings: Settings = Settings {}) -> Volume 
 // Sets aside room for a file of `size` bytes that plays at `rate` bytes a second. Give it its bytes
 // with `write`.
 pub fn Volume.create(edit self, name: Str, size: Int, rate: Int) fails FileError {
+  claim if fails { identical(self, old self) }
+  claim differ_only_at(name, old @files, @files)
+
+  // A demanding file gets the outermost room that could feed it, and any other the innermost.
+  claim if succeeds {
+    not (old @files).has(name)
+      and @files.get(name) is some(file)
+      and file.given.size == 0
+      and file.layout.blocks.size == size
+      and file.layout.blocks.rate == rate
+      and file.layout.is_nearest(
+        if rate >= @settings.demanding_rate { :outer } else { :inner },
+        @geometry.timing,
+        @space,
+      )
+  }
+
+  // A new file isn't refused if the disk is fast enough for it, and has the room.
+  claim if fails
+      and not (old @files).has(name)
+      and FileSize.of(size) is some(bytes)
+      and Rate.of(rate) is some(speed) {
+    wanted = Blocks { size: bytes, rate: speed, round: @scheduler.round }
+    not can_feed(@geometry.timing, @geometry.zones[0], wanted.round, wanted.sectors())
+      or not has_room(old @space, @geometry.timing, wanted)
+  }
+
   if @files.has(name) { fail :name_taken }
   if size < 1 { fail :bad_size }
   blocks = Blocks {
@@ -221,6 +265,19 @@ pub fn Volume.create(edit self, name: Str, size: Int, rate: Int) fails FileError
 // Adds a file's next bytes, as many as its upload buffer has room for, and returns how many that
 // was. Offer the rest again after a round. The file is ready once a round has written the last.
 pub fn Volume.write(edit self, name: Str, bytes: [u8]) -> Size fails FileError {
+  claim succeeds
+    == ((old @files).get(name) is some(was)
+      and was.given.size + bytes.size <= was.layout.blocks.size)
+  claim if fails { identical(self, old self) }
+  claim differ_only_at(name, old @files, @files)
+  claim if succeeds {
+    (old @files).get(name) is some(was)
+      and @files.get(name) is some(now)
+      and identical(now.layout, was.layout)
+      and result <= bytes.size
+      and now.given == was.given + bytes[..result]
+  }
+
   edit file = @files.get(name) else fail :not_found
   edit upload = @uploads.first_where(each => each.name == name) else {
     if bytes.is_empty() { return 0 }
@@ -235,6 +292,18 @@ pub fn Volume.write(edit self, name: Str, bytes: [u8]) -> Size fails FileError {
 
 // Deletes a file, or gives up on its upload.
 pub fn Volume.remove(edit self, name: Str) fails FileError {
+  claim succeeds
+    == ((old @files).get(name) is some(was)
+      and not any each in old @scheduler.streams { identical(each.file, was.layout) })
+  claim if fails { identical(self, old self) } else { not @files.has(name) }
+  claim differ_only_at(name, old @files, @files)
+
+  prove if @files.get(name) is some(named) {
+    every each in @scheduler.streams {
+      identical(each.file, named.layout) or each.file.is_apart(named.layout)
+    }
+  }
+
   if @files.get(name) is some(found) and @scheduler.is_reading(found.layout) { fail :in_use }
   file = @files.swap_remove(name) else fail :not_found
   @uploads.retain(upload => upload.name != name)
@@ -249,9 +318,50 @@ pub fn Volume.play(edit self, film: Str, tracks: [Str] = []) -> Playback fails R
     @is_starting(result, 0, film) and every i, name in tracks { @is_starting(result, i + 1, name) }
   }
 
-  var layouts: List<Frozen<Layout>> = [@playable(film)]
-  for name in tracks { layouts.push(@playable(name)) }
+  // The running streams are left alone, and none of them is part of the new playback.
+  claim identical(@files, old @files)
+  claim if succeeds {
+    running = old @scheduler.streams
+    @scheduler.streams.size == running.size + 1 + tracks.size
+      and identical(@scheduler.streams[..running.size], running)
+      and every each in running { each.playback != result }
+  }
+
+  // Files that are ready are refused only if the worst case doesn't fit in a round.
+  claim if @is_ready(film) and every name in tracks { @is_ready(name) } {
+    booked = @geometry.timing.sweep_travel() + (old @scheduler.streams).sum(each => each.share)
+    fails == (booked + @share_of(film) + tracks.sum(name => @share_of(name)) > @scheduler.round)
+  }
+
+  layouts = @layouts_of(film, tracks)
   @scheduler.admit(layouts) catch busy { fail :busy(busy) }
+}
+
+fn Volume.layouts_of(self, film: Str, tracks: [Str]) -> List<Frozen<Layout>> fails Refusal {
+  claim succeeds == (@is_ready(film) and every name in tracks { @is_ready(name) })
+  claim if succeeds { @are_layouts_of(result, film, tracks) }
+
+  var layouts: List<Frozen<Layout>> = [@playable(film)]
+  for i, name in tracks {
+    invariant @are_layouts_of(layouts, film, tracks[..i])
+
+    layouts.push(@playable(name))
+  }
+
+  layouts
+}
+
+spec fn Volume.are_layouts_of(self, layouts: [Frozen<Layout>], film: Str, tracks: [Str]) -> Bool {
+  layouts.size == 1 + tracks.size
+    and layouts.sum(each => each.share(@geometry.timing))
+      == @share_of(film) + tracks.sum(name => @share_of(name))
+    and @is_layout_of(layouts[0], film)
+    and (every i, name in tracks { @is_layout_of(layouts[i + 1], name) })
+    and every each in layouts { has_ready(@files, each) }
+}
+
+spec fn Volume.is_layout_of(self, found: Frozen<Layout>, name: Str) -> Bool {
+  @files.get(name) is some(file) and file.is_ready and identical(found, file.layout)
 }
 
 fn Volume.playable(self, name: Str) -> Frozen<Layout> fails Refusal {
@@ -264,14 +374,28 @@ fn Volume.playable(self, name: Str) -> Frozen<Layout> fails Refusal {
 spec fn Volume.is_starting(self, playback: Playback, track: Int, name: Str) -> Bool {
   @files.get(name) is some(file) and file.is_ready and any each in @scheduler.streams {
     identical(each.file, file.layout)
+      and each.contents == file.given
+      and each.share == @share_of(name)
       and each.playback == playback
       and each.track == track
       and each.first_round == @scheduler.rounds_done + 1
   }
 }
 
+spec fn Volume.share_of(self, name: Str) -> Int {
+  if @files.get(name) is some(file) { file.layout.share(@geometry.timing) } else { 0 }
+}
+
 // Stops a film and its tracks, and returns whether any of them was still playing.
-pub fn Volume.stop(edit self, playback: Playback) -> Bool { @scheduler.stop(playback) }
+pub fn Volume.stop(edit self, playback: Playback) -> Bool {
+  claim result == (old self).is_playing(playback) and identical(@files, old @files)
+  claim identical(
+    @scheduler.streams,
+    (old @scheduler.streams).filter(each => each.playback != playback),
+  )
+
+  @scheduler.stop(playback)
+}
 
 // A playback ends by itself with the last block of its longest file.
 pub fn Volume.is_playing(self, playback: Playback) -> Bool {

@@ -12,10 +12,12 @@ pub type Pace = typical | worst
 // No transfer starts later than this, so that its end fits in 64 bits. It's 146,000 years.
 pub const end_of_time = 1 << 62
 
+pub type Time = Int where it >= 0
+
 pub type Disk {
   pub readonly timing: Timing,
   pub readonly platter: Platter,
-  pub readonly clock: Int,      // In microseconds.
+  pub readonly clock: Time,     // In microseconds.
   pub readonly track: Sectors,  // Where the arm is.
   pace: Pace,
 
@@ -89,7 +91,7 @@ pub fn Disk.can_transfer(self, span: Span) -> Bool {
 }
 
 // Lets the platter turn until the given time. Every caller has to prove that it isn't late.
-pub fn Disk.idle_until(edit self, time: Int) {
+pub fn Disk.idle_until(edit self, time: Time) {
   proved require @clock <= time
 
   @clock = time

@@ -78,6 +78,8 @@ pub fn Scheduler.promised(self) -> Int {
   if @streams.is_empty() { 0 } else { @disk.timing.sweep_travel() + @shares() }
 }
 
+fn Scheduler.leftover(self) -> Size { @round - @promised() }
+
 fn Scheduler.shares(self) -> Int { @streams.sum(stream => stream.share) }
 
 // Starts all of the files, or none. Their first blocks are read in the next round, and play in the
@@ -97,10 +99,15 @@ pub fn Scheduler.admit(edit self, files: [Frozen<Layout>]) -> Playback fails Bus
       and every track, file in files {
         stream = @streams[old @streams.size + track]
         identical(stream.file, file)
+          and stream.share == file.share(@disk.timing)
           and stream.playback == result
           and stream.track == track
           and stream.first_round == @rounds_done + 1
       }
+  }
+
+  claim if succeeds {
+    every stream in old @streams { stream.playback != result }
   }
 
   needed = @round_with(files)
@@ -134,7 +141,11 @@ pub fn Scheduler.round_with(self, files: [Frozen<Layout>]) -> i128 {
 }
 
 // No two files share a run, so the first one tells them apart.
-pub fn Scheduler.is_reading(self, file: Layout) -> Bool {
+pub fn Scheduler.is_reading(self, file: Frozen<Layout>) -> Bool {
+  claim if every stream in @streams { identical(stream.file, file) or stream.file.is_apart(file) } {
+    result == any stream in @streams { identical(stream.file, file) }
+  }
+
   @streams.any(stream => stream.file.runs[0] == file.runs[0])
 }
 
@@ -196,6 +207,7 @@ pub fn Scheduler.run_round(
   now = @rounds_done
   start = @disk.clock
   promised = @promised()
+  leftover = @leftover()
 
   top_up(edit @streams, edit @disk)
   prove every stream in @streams {
@@ -207,10 +219,11 @@ pub fn Scheduler.run_round(
       and stored(stream.file, @disk.platter) == stream.contents
   }
 
-  reading = @disk.clock - start
+  reads_end = @disk.clock
+  reading = reads_end - start
 
-  copy_in_background(edit uploads, now, edit @disk, @round - promised)
-  uploading = @disk.clock - start - reading
+  copy_in_background(edit uploads, now, edit @disk, leftover)
+  uploading = @disk.clock - reads_end
 
   play_blocks(@streams, now, deliver)
   drop_finished(edit @streams, now)

@@ -20,7 +20,7 @@ pub type Stream {
   pub readonly track: Size,
   pub readonly file: Frozen<Layout>,
   pub readonly share: Int,  // The time that each round promises it.
-  pub readonly first_round: Int,  // The round in which block 0 plays.
+  pub readonly first_round: Size,  // The round in which block 0 plays.
   pub readonly loaded: Int,  // How many blocks have been read.
   pub readonly next: Span,  // The block to read next, or the last one once they've all been read.
   buffer: List<u8>,
@@ -56,7 +56,7 @@ pub fn Stream.new(
   track: Size,
   take file: Frozen<Layout>,
   disk: Disk,
-  first_round: Int,
+  first_round: Size,
 ) -> Stream {
   claim identical(result.file, file) and result.contents == stored(file, disk.platter)
   claim result.playback == playback and result.track == track and result.first_round == first_round
@@ -100,11 +100,24 @@ pub fn Stream.play(self, block: Int, deliver: fn(Cue, [u8])) {
   claim any hand_over(cue, bytes, _) returned _ { @is_block(block, cue, bytes) }
   claim every hand_over(cue, bytes, _) returned _ { @is_block(block, cue, bytes) }
 
-  proof block_is_contiguous(@file, block)
+  hand_over(@cue(block), @bytes(block), deliver)
+}
+
+fn Stream.cue(self, block: Int) -> Cue {
+  proved require 0 <= block < @loaded
+
   offset = @file.blocks.start(block)
-  size = @file.blocks.start(block + 1) - offset
-  cue = Cue { playback: @playback, track: @track, offset, is_last: block + 1 == @file.block_count }
-  hand_over(cue, @buffer[@place_of(block)..][..size], deliver)
+  Cue { playback: @playback, track: @track, offset, is_last: block + 1 == @file.block_count }
+}
+
+fn Stream.bytes(self, block: Int) -> [u8] {
+  proved require 0 <= block < @loaded <= block + 2
+
+  claim result.size == @file.blocks.start(block + 1) - @file.blocks.start(block)
+  claim appears_at(@contents, result, @file.blocks.start(block))
+
+  proof block_is_contiguous(@file, block)
+  @buffer[@place_of(block)..][..@file.blocks.start(block + 1) - @file.blocks.start(block)]
 }
 
 // Claims can't name a closure's calls, so every delivery goes through here.
