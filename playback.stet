@@ -8,13 +8,13 @@ must only panic explicitly
 
 import ./src/blocks { Blocks, FileSize, Rate, RoundLength }
 import ./src/contents { stored }
-import ./src/disk
+import ./src/disk { Disk }
 import ./src/geometry { Geometry, Timing, sector_size }
 import ./src/layout { Layout, can_feed, has_room }
 import ./src/platter { Platter }
-import ./src/scheduler { Scheduler, is_apart_from }
+import ./src/scheduler { Scheduler, are_served, is_apart_from, is_topped_up }
 import ./src/space { Edge, FreeSpace }
-import ./src/stream
+import ./src/stream { Stream, hand_over }
 import ./src/upload { Upload, complete_is_stored }
 
 pub type Playback = stream.Playback
@@ -185,6 +185,8 @@ spec fn are_uploading(uploads: [Upload], files: Map<Text, File>) -> Bool {
 }
 
 spec fn has_ready(files: Map<Text, File>, wanted: Layout) -> Bool {
+  opaque
+
   any _, file in files { file.is_ready and identical(file.layout, wanted) }
 }
 
@@ -407,14 +409,79 @@ pub fn Volume.promised(self) -> Duration { @scheduler.promised() * 1us }
 
 // Runs one round, and calls `deliver` with the bytes that each stream plays in it.
 pub fn Volume.run_round(edit self, deliver: fn(Cue, [u8])) -> RoundReport {
+  spec was = old @scheduler
+
+  // The round ends on time, and its reads keep within the promise.
+  claim @scheduler.rounds_done == was.rounds_done + 1
+    and @scheduler.disk.clock == was.disk.clock + was.round
+  claim result.reading.micros() == @scheduler.disk.time_reading - was.disk.time_reading
+  claim result.reading <= result.promised and result.promised.micros() == was.promised()
+
+  // The disk only writes in the time that wasn't promised, and after the reads.
+  claim result.uploading.micros() == @scheduler.disk.time_writing - was.disk.time_writing
+  claim result.promised.micros() + result.uploading.micros() <= was.round
+  claim before Disk.read(_, _, _) { Disk.write never called }
+
+  // Each stream is handed its block, and all that's handed over was uploaded at that offset.
+  claim are_served(was.streams, was.rounds_done)
+  claim every hand_over(cue, bytes, _) returned _ {
+    any each in was.streams {
+      each.playback == cue.playback
+        and each.track == cue.track
+        and appears_at(each.contents, bytes, cue.offset)
+        and plays_an_upload(each, old @files)
+    }
+  }
+
+  // A stream goes on until its last block has played, and no other starts.
+  claim every before in was.streams {
+    if @scheduler.rounds_done < before.first_round + before.file.block_count {
+      any after in @scheduler.streams { is_topped_up(before, after) }
+    }
+  }
+
+  claim every after in @scheduler.streams {
+    any before in was.streams { is_topped_up(before, after) }
+  }
+
+  // No file loses a byte, and one that has them all is ready after a round with time to spare.
+  claim every name, _ in @files { (old @files).has(name) }
+  claim every name, before in old @files {
+    @files.get(name) is some(file)
+      and identical(file.layout, before.layout)
+      and file.given == before.given
+  }
+
+  claim if result.promised.micros()
+        + result.uploading.micros()
+        + @geometry.timing.time_for_a_sector()
+      <= was.round {
+    every _, file in @files { file.is_ready or file.given.size < file.layout.blocks.size }
+  }
+
   prove every _, file in @files {
     if file.is_ready { is_apart_from(file.layout, @uploads) }
   }
 
+  prove every each in @scheduler.streams { plays_an_upload(each, @files) }
   report = @scheduler.run_round(edit @uploads, deliver)
+  prove every each in @scheduler.streams { has_ready(@files, each.file) }
   prove are_stored(@files, @scheduler.disk.platter)
+  prove every upload in @uploads {
+    upload.is_waiting() or upload.is_complete() or upload.given.size < upload.file.blocks.size
+  }
+
   finish_uploads(edit @uploads, edit @files)
   report
+}
+
+// The stream's bytes are the ones that `write` took for its file.
+spec fn plays_an_upload(playing: Stream, files: Map<Text, File>) -> Bool {
+  opaque
+
+  any _, file in files {
+    identical(file.layout, playing.file) and file.given == playing.contents
+  }
 }
 
 // Makes each complete upload a ready file.
@@ -428,6 +495,10 @@ fn finish_uploads(edit uploads: List<Upload>, edit files: Map<Text, File>) {
 
   claim are_marked(old files, files, old uploads)
   claim if are_apart(old files) { are_apart(files) }
+  claim every each: Layout {
+    if has_ready(old files, each) { has_ready(files, each) }
+  }
+
   claim every platter: Platter {
     if are_stored(old files, platter)
         and every upload in old uploads { upload.is_saved_on(platter) } {

@@ -138,3 +138,25 @@ pub spec fn Stream.is_block(self, block: Int, cue: Cue, bytes: [u8]) -> Bool {
 fn Stream.place_of(self, block: Int) -> Size {
   if block % 2 == 0 { 0 } else { @buffer.size / 2 }
 }
+
+// A player that uses the file's rate never starves. Each block starts where the last one ended,
+// and lasts until its round is over, or else until the file is.
+pub proof fn player_is_fed(stream: Stream, block: Int, cue: Cue, bytes: [u8]) {
+  require stream.is_block(block, cue, bytes)
+
+  spec blocks = stream.file.blocks
+  spec received = cue.offset + bytes.size
+
+  claim if cue.is_last {
+    received == blocks.size
+  } else {
+    received * 1_000_000 >= (block + 1) * blocks.round * blocks.rate
+  }
+
+  claim if block == 0 { cue.offset == 0 }
+  claim every next: Cue {
+    every more: List<u8> {
+      if stream.is_block(block + 1, next, more) { next.offset == received }
+    }
+  }
+}
