@@ -5,6 +5,7 @@
 pub module
 
 must only panic explicitly
+must terminate
 
 import ./src/blocks { Blocks, FileSize, Rate, RoundLength }
 import ./src/contents { stored }
@@ -262,11 +263,15 @@ pub fn Volume.create(edit self, name: Str, size: Int, rate: Int) fails FileError
   file = File { layout: Frozen.of(placed), is_ready: false, given: proof_only([]) }
   @uploads.push(Upload.new(name, file.layout, @settings.upload_buffer))
   @files[name] = file
+  prove every each in @scheduler.streams { has_ready(@files, each.file) } by {
+    stays_ready(old @files, @files, name, each.file)
+  }
 }
 
 // Adds a file's next bytes, as many as its upload buffer has room for, and returns how many that
 // was. Offer the rest again after a round. The file is ready once a round has written the last.
 pub fn Volume.write(edit self, name: Str, bytes: [u8]) -> Size fails FileError {
+  claim never panics
   claim succeeds
     == ((old @files).get(name) is some(was)
       and was.given.size + bytes.size <= was.layout.blocks.size)
@@ -308,6 +313,10 @@ pub fn Volume.remove(edit self, name: Str) fails FileError {
 
   if @files.get(name) is some(found) and @scheduler.is_reading(found.layout) { fail :in_use }
   file = @files.swap_remove(name) else fail :not_found
+  prove every each in @scheduler.streams { has_ready(@files, each.file) } by {
+    stays_ready(old @files, @files, name, each.file)
+  }
+
   @uploads.retain(upload => upload.name != name)
   file.layout.release(edit @space)
 }
@@ -315,6 +324,7 @@ pub fn Volume.remove(edit self, name: Str) fails FileError {
 // Starts a film with all of its accessibility tracks, or refuses them all. The next round fills
 // their buffers, and they play from the round after that.
 pub fn Volume.play(edit self, film: Str, tracks: [Str] = []) -> Playback fails Refusal {
+  claim never panics except [scheduler.playbacks_have_run_out]
   claim if fails { identical(self, old self) }
   claim if succeeds {
     @is_starting(result, 0, film) and every i, name in tracks { @is_starting(result, i + 1, name) }
@@ -390,6 +400,7 @@ spec fn Volume.share_of(self, name: Str) -> Int {
 
 // Stops a film and its tracks, and returns whether any of them was still playing.
 pub fn Volume.stop(edit self, playback: Playback) -> Bool {
+  claim never panics
   claim result == (old self).is_playing(playback) and identical(@files, old @files)
   claim identical(
     @scheduler.streams,
@@ -410,6 +421,8 @@ pub fn Volume.promised(self) -> Duration { @scheduler.promised() * 1us }
 // Runs one round, and calls `deliver` with the bytes that each stream plays in it.
 pub fn Volume.run_round(edit self, deliver: fn(Cue, [u8])) -> RoundReport {
   spec was = old @scheduler
+
+  claim never panics except [scheduler.clock_has_run_out]
 
   // The round ends on time, and its reads keep within the promise.
   claim @scheduler.rounds_done == was.rounds_done + 1
@@ -532,6 +545,15 @@ spec fn are_marked(before: Map<Text, File>, after: Map<Text, File>, uploads: [Up
           == (was.is_ready
             or any upload in uploads { upload.name == name and upload.is_complete() })
     }
+}
+
+proof fn stays_ready(before: Map<Text, File>, after: Map<Text, File>, name: Str, wanted: Layout) {
+  require has_ready(before, wanted), differ_only_at(name, before, after)
+  require if before.get(name) is some(file) {
+    not (file.is_ready and identical(file.layout, wanted))
+  }
+
+  claim has_ready(after, wanted)
 }
 
 proof fn marked_are_stored(

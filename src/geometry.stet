@@ -146,7 +146,18 @@ pub proof fn share_covers_read(timing: Timing, from_track: Sectors, span: Span) 
   prove 0 <= span.last_track() - span.first_track() <= switches
   prove span.last_track() * timing.stroke
     <= span.first_track() * timing.stroke + switches * timing.stroke
-  prove way_back <= (switches * timing.stroke).ceil_div(timing.tracks)
+  quotient_grows_by(
+    span.first_track() * timing.stroke,
+    span.last_track() * timing.stroke,
+    switches * timing.stroke,
+    timing.tracks,
+  )
+}
+
+proof fn quotient_grows_by(low: Int, high: Int, gap: Int, divisor: Int) {
+  require low >= 0, 0 <= high <= low + gap, gap >= 0, divisor >= 1
+
+  claim high / divisor - low / divisor <= gap.ceil_div(divisor)
 }
 
 pub type Geometry { pub readonly timing: Timing, pub readonly zones: List<Zone> }

@@ -78,6 +78,8 @@ pub fn Scheduler.promised(self) -> Int {
   if @streams.is_empty() { 0 } else { @disk.timing.sweep_travel() + @shares() }
 }
 
+fn Scheduler.next_round(self) -> Size { @rounds_done + 1 }
+
 fn Scheduler.leftover(self) -> Size { @round - @promised() }
 
 fn Scheduler.shares(self) -> Int { @streams.sum(stream => stream.share) }
@@ -117,7 +119,7 @@ pub fn Scheduler.admit(edit self, files: [Frozen<Layout>]) -> Playback fails Bus
   }
 
   playback = Playback(@admitted)
-  @admitted += 1
+  @admitted = Size.of(@admitted + 1) else playbacks_have_run_out()
   for track, file in files {
     invariant @streams.sum(stream => stream.share)
       == (old @streams).sum(stream => stream.share)
@@ -205,6 +207,7 @@ pub fn Scheduler.run_round(
 
   if @disk.clock > end_of_time - @round { clock_has_run_out() }
   now = @rounds_done
+  next_round = @next_round()
   start = @disk.clock
   promised = @promised()
   leftover = @leftover()
@@ -228,9 +231,11 @@ pub fn Scheduler.run_round(
   play_blocks(@streams, now, deliver)
   drop_finished(edit @streams, now)
   @disk.idle_until(start + @round)
-  @rounds_done += 1
+  @rounds_done = next_round
   RoundReport { promised: promised * 1us, reading: reading * 1us, uploading: uploading * 1us }
 }
+
+pub fn playbacks_have_run_out() -> never { panic("the volume has started 2^56 playbacks") }
 
 pub fn clock_has_run_out() -> never {
   panic("the disk has run for 146,000 years of simulated time")

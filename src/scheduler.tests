@@ -109,6 +109,15 @@ test "an upload waits while playback has the whole round" {
   expect rig.run_round().uploading > 0s and rig.uploads[0].is_complete()
 }
 
+test "a round can end at the end of time" {
+  round = 1 << 20
+  var rig = Rig.new(each(Pace.all), round)
+  rig.scheduler.rounds_done = end_of_time / round - 2
+  rig.scheduler.disk.idle_until(end_of_time - 2 * round)
+  _ = rig.scheduler.admit([rig.place(Blocks { size: 9000, rate: 1000, round }, :inner)])
+  for _ in 0..2 { expect rig.run_round().reading > 0s }
+}
+
 test "a long upload doesn't hold up a short one" {
   var rig = Rig.new(:worst)
   rig.upload(2900)

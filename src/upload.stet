@@ -108,6 +108,7 @@ pub fn Upload.receive(edit self, bytes: [u8]) -> Size {
   require bytes.size <= @missing()
 
   claim result <= bytes.size and @has_received(old self, bytes[..result])
+  claim terminates
 
   var taken: Size = 0
   while taken < bytes.size and @room() > 0 {
