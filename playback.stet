@@ -123,7 +123,10 @@ pub unique type Volume {
   uploads: List<Upload>,
   scheduler: Scheduler,
 }
-  claim @settings.upload_buffer >= 1
+  claim @settings.upload_buffer >= 1 and @scheduler.round == @settings.round.micros()
+  claim every pub method {
+    @settings == old @settings and identical(@geometry, old @geometry)
+  }
   claim @geometry.timing == @scheduler.disk.timing and @space.is_on(@geometry.timing)
   claim every _, file in @files {
     file.layout.suits(@geometry.timing) and file.layout.blocks.round == @scheduler.round
@@ -192,6 +195,8 @@ spec fn has_ready(files: Map<Text, File>, wanted: Layout) -> Bool {
 }
 
 pub fn Volume.new(model: DiskModel, settings: Settings = Settings {}) -> Volume fails SetupError {
+  claim if succeeds { result.settings == settings }
+
   shape = Geometry.new(model) catch problem { fail :bad_disk(problem) }
   round = RoundLength.of(settings.round.micros()) else fail :bad_round
   timing = shape.timing
@@ -283,6 +288,11 @@ pub fn Volume.write(edit self, name: Str, bytes: [u8]) -> Size fails FileError {
       and identical(now.layout, was.layout)
       and result <= bytes.size
       and now.given == was.given + bytes[..result]
+  }
+
+  // It only turns bytes away if earlier ones are waiting for a round.
+  claim if succeeds and result < bytes.size {
+    any each in @uploads { each.name == name and each.is_waiting() }
   }
 
   edit file = @files.get(name) else fail :not_found
@@ -421,8 +431,6 @@ pub fn Volume.promised(self) -> Duration { @scheduler.promised() * 1us }
 // Runs one round, and calls `deliver` with the bytes that each stream plays in it.
 pub fn Volume.run_round(edit self, deliver: fn(Cue, [u8])) -> RoundReport {
   spec was = old @scheduler
-
-  claim never panics except [scheduler.clock_has_run_out]
 
   // The round ends on time, and its reads keep within the promise.
   claim @scheduler.rounds_done == was.rounds_done + 1

@@ -118,6 +118,7 @@ pub fn Scheduler.admit(edit self, files: [Frozen<Layout>]) -> Playback fails Bus
     fail Busy { needed: (Int.of(needed) else Int.max_value()) * 1us, round: @round * 1us }
   }
 
+  first_round = @next_round()
   playback = Playback(@admitted)
   @admitted = Size.of(@admitted + 1) else playbacks_have_run_out()
   for track, file in files {
@@ -125,7 +126,7 @@ pub fn Scheduler.admit(edit self, files: [Frozen<Layout>]) -> Playback fails Bus
       == (old @streams).sum(stream => stream.share)
         + files[..track].sum(each => each.share(@disk.timing))
 
-    @streams.push(Stream.new(playback, track, file, @disk, @rounds_done + 1))
+    @streams.push(Stream.new(playback, track, file, @disk, first_round))
   }
 
   playback
@@ -237,7 +238,7 @@ pub fn Scheduler.run_round(
 
 pub fn playbacks_have_run_out() -> never { panic("the volume has started 2^56 playbacks") }
 
-pub fn clock_has_run_out() -> never {
+fn clock_has_run_out() -> never {
   panic("the disk has run for 146,000 years of simulated time")
 }
 

@@ -110,6 +110,9 @@ pub fn Upload.receive(edit self, bytes: [u8]) -> Size {
   claim result <= bytes.size and @has_received(old self, bytes[..result])
   claim terminates
 
+  // It only turns bytes away if it has a sector for a round to write.
+  claim result == bytes.size or @is_waiting()
+
   var taken: Size = 0
   while taken < bytes.size and @room() > 0 {
     invariant taken <= bytes.size and @has_received(old self, bytes[..taken])
