@@ -24,3 +24,4 @@
 - A round's deliveries come in no particular order.
 - Uploads take turns to go first in a round.
 - So that the arithmetic fits in 64 bits, a disk has at most 512 TiB in 512-byte sectors, each of its times is at most a second, and a round is from 1ms to an hour. No zone may have longer tracks than the one outside it.
+- A volume lasts for 2^56 playbacks and 146,000 years of simulated time. Past either, the call panics.

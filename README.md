@@ -55,17 +55,27 @@ A file is cut into blocks of one round's data, and stored in runs of whole block
 where a transfer includes its track switches and the arm's way back over them. A playback is admitted if that fits in a round. Uploads come after the reads, and get the round less the promise.
 
 ## What's proved
-These hold for every call that returns, on any data sheet.
-- The simulated disk never takes longer than its stated timing.
-- An admitted stream never runs dry. No round is overbooked or ends late, each block is read before the round in which it plays, and a block lasts for that round at the file's rate. No round drops a stream before its end.
-- A film and the tracks that were asked for all start in the same round, or else the request is refused and nothing changes.
-- Uploads take no more than the part of a round that wasn't promised, and write nothing until its reads are done.
-- A stream's buffer is two rounds of its data, each rounded up to a sector.
+These hold on any data sheet, and after any series of calls.
+- **No stream runs dry.** No round is overbooked or ends late. From the round after its buffering until its last block, every round hands each stream its next block, once, and hands over nothing else. A block starts where the last one ended, and lasts for its round at the file's rate, unless the file ends first.
+- **What plays is what was uploaded.** The bytes that a stream is handed are the ones that `write` took for that file, at that offset, whatever else is stored or removed.
+- **A film and its tracks start together,** in the same round, or else the request is refused and nothing changes. Ready files are refused only if the sum above doesn't fit.
+- **Uploads keep out of the promise.** The time that the disk itself counts as writing is no more than the round less the promise, and it all comes after the reads. Only `run_round` uses the disk.
+- **Uploads get the rest.** Once `write` has taken all of a file, it's ready after any round that leaves enough unpromised time unused for a seek across the disk and two turns.
+- **Running streams are left alone** by `create`, `write`, `remove` and `play`, and `stop` ends only the playback that it's given. A file can't be removed while it plays.
+- **Files never overlap,** and no free sector is lost. A file is in runs of whole blocks, in zones that can feed it, and no gap that could hold and feed one of its blocks is left nearer to its edge when it's created. A valid new file is refused only if the outermost zone is too slow for it, or the usable gaps are too small.
+- **A stream's buffer** is at most two rounds of its data, each rounded up to a sector.
+- **The simulated disk** never takes longer than its stated timing, and reads back what was written.
+- **No index, sum or division in the package can panic, and every loop ends.**
+
+## Where the proofs stop
+- The package panics on purpose at two limits: 2^56 playbacks, and 146,000 years of simulated time. `stet add` counts three calls of `panic`, and lists a loop that only the claims show to end. The proofs don't cover running out of memory, a panic in Stet's own libraries, or one in your `deliver`.
+- A claim can't name the calls of a closure. So deliveries are proved as far as `hand_over`, a one-line function that calls `deliver`. That it does, and that nothing else does, is only tested.
+- The claims about a round are proved here for this project's closures. `stet add` also runs the proofs that rule out panics, which takes about a minute the first time.
+- The proofs take the stated timing as given, and use the code's own formula for a read's worst case.
 
 ## What's only tested
-- That every round hands each player its block, and that the bytes are the ones that were uploaded.
-- Where files are placed, that they never overlap, and that uploads finish.
-- That the stated timing follows the data sheet, and that `play` refuses ready files only if the sum above doesn't fit.
-- That nothing panics. The indexes and sums that aren't proved are checked at run time.
+- That the zones, the stated timing and each read's worst case follow the data sheet, and that a sound data sheet and settings are accepted.
+- Which error a refused call gives, and what `info`, `names`, `promised` and `free_bytes` report.
+- That an upload of many rounds gets to its end, and that uploads take turns.
 
-tests/museum.tests runs random days on random disks against a plain model. test/full_size.stet times a full-length film: with its two tracks, 90 minutes (6.8 GB) took 9 seconds to upload and 5 to play in 12 galleries, in about as much memory as the files.
+tests/museum.tests runs random days on random disks against a plain model, which says where each file must go, why a call is refused, and what each player is handed. At the end of a day, every upload has to finish and play back. test/full_size.stet times a full-length film: with its two tracks, 90 minutes (6.8 GB) took 9 seconds to upload and 5 to play in 12 galleries, in about as much memory as the files.
