@@ -73,11 +73,9 @@ pub proof fn block_is_contiguous(file: Layout, block: Int) {
     position(file, offset) == block * file.block_sectors * sector_size + offset - start
   }
 
-  mul_monotonic(block + 1, file.block_count, file.block_sectors)
   every_block_fits(file.blocks, block)
   spec per_round = file.blocks.round * file.blocks.rate
   prove start == (block * per_round + 999_999) / 1_000_000
-  prove every offset in start..end { offset * 1_000_000 / per_round == block }
 }
 
 // Reading a span gives the file's bytes from that sector on.

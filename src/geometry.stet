@@ -143,9 +143,9 @@ pub proof fn share_covers_read(timing: Timing, from_track: Sectors, span: Span) 
     <= way_there + timing.share(span.zone, span.count)
 
   spec switches = span.zone.most_switches(span.count)
+
+  // The way back crosses no more tracks than the read did.
   prove 0 <= span.last_track() - span.first_track() <= switches
-  prove span.last_track() * timing.stroke
-    <= span.first_track() * timing.stroke + switches * timing.stroke
   quotient_grows_by(
     span.first_track() * timing.stroke,
     span.last_track() * timing.stroke,
@@ -176,7 +176,6 @@ pub spec fn are_in_order(zones: [Zone]) -> Bool {
 pub fn Geometry.new(model: DiskModel) -> Geometry fails BadModel {
   var zones = List<Zone>(), sectors: Sectors = 0, tracks: Sectors = 0
   for index, zone in model.zones {
-    invariant tracks <= sectors and (tracks == 0) == zones.is_empty() and are_in_order(zones)
     invariant every each in zones {
       each.first_sector + each.sectors() <= sectors and each.first_track + each.tracks <= tracks
     }

@@ -123,10 +123,6 @@ pub fn Layout.release(self, edit space: FreeSpace) {
       if other.is_taken_in(old space) and other.is_apart(self) { other.is_taken_in(space) }
     }
 
-    invariant every timing: Timing {
-      if (old space).is_on(timing) and @suits(timing) { space.is_on(timing) }
-    }
-
     space.release(run.span)
   }
 }

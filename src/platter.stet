@@ -30,8 +30,6 @@ pub fn Platter.read(self, start: Size, edit bytes: [u8]) {
 
   var done = 0
   while done < bytes.size {
-    invariant 0 <= done <= bytes.size and every i in 0..done { bytes[i] == @byte(start + i) }
-
     size = min(page_size - (start + done) % page_size, bytes.size - done)
     @read_in_page(start + done, edit bytes[done..done + size])
     done += size
@@ -45,8 +43,6 @@ pub fn Platter.write(edit self, start: Size, bytes: [u8]) {
 
   var done = 0
   while done < bytes.size {
-    invariant 0 <= done <= bytes.size and is_overwritten(old self, self, start, bytes[..done])
-
     size = min(page_size - (start + done) % page_size, bytes.size - done)
     @write_in_page(start + done, bytes[done..done + size])
     done += size

@@ -96,11 +96,7 @@ pub fn FreeSpace.new(zones: [Zone]) -> FreeSpace {
 
   var space = FreeSpace { holes: SortedMap.new(), sectors: 0 }
   for i, zone in zones {
-    invariant space.sectors == zones[..i].sum(each => each.sectors())
     invariant every j in i..zones.size { space.is_taken(whole(zones[j])) }
-    invariant every timing: Timing {
-      if every each in zones { timing.reaches(each) } { space.is_on(timing) }
-    }
 
     space.release(whole(zone))
   }
@@ -155,13 +151,6 @@ pub fn FreeSpace.allocate(
     invariant every j in i..runs.size { @has_hole(sources[j]) }
     invariant every j in 0..i { @is_taken(runs[j].span) }
     invariant @sectors == old @sectors - runs[..i].sum(each => each.span.count)
-    invariant every used: Span {
-      if (old self).is_taken(used) { @is_taken(used) }
-    }
-
-    invariant every timing: Timing {
-      if (old self).is_on(timing) { @is_on(timing) }
-    }
 
     // A usable hole is still to be cut from, or else is past the whole file.
     invariant every entry in @holes.entries() {

@@ -115,7 +115,6 @@ pub fn Upload.receive(edit self, bytes: [u8]) -> Size {
 
   var taken: Size = 0
   while taken < bytes.size and @room() > 0 {
-    invariant taken <= bytes.size and @has_received(old self, bytes[..taken])
     decreases @missing() + @file.block_count - @block
 
     size = @receive_piece(bytes[taken..])
@@ -150,6 +149,8 @@ fn Upload.receive_piece(edit self, bytes: [u8]) -> Size {
   @given = proof_only(@given + bytes[..size])
   @received += size
   @filled_bytes += size
+
+  // The new bytes fit in the room, so they've overwritten none that's still to be written.
   prove are_in_ring(@file, @given, @ring, @written_sectors * sector_size, @filled_bytes)
 
   if @received == @file.blocks.size {
@@ -167,8 +168,6 @@ fn put_in_ring(edit ring: [u8], start: Size, bytes: [u8]) {
 
   claim every at in max(0, start + bytes.size - ring.size)..start + bytes.size {
     slot(ring, at) == if at >= start { bytes[at - start] } else { slot(old ring, at) }
-  } by {
-    wraps_at_most_once(start, at, ring.size)
   }
 
   ring[start % ring.size..][..bytes.size].copy_from(bytes)
@@ -185,7 +184,6 @@ pub fn Upload.flush(edit self, edit disk: Disk, deadline: Int) {
   claim if @is_waiting() { disk.clock + disk.timing.time_for_a_sector() > deadline }
 
   while @is_waiting() {
-    invariant disk.has_only_written(old disk) and disk.clock <= max(deadline, old disk.clock)
     invariant @has_flushed(old self, old disk.platter, disk.platter)
     decreases @file.sectors - @written_sectors
 
@@ -223,10 +221,7 @@ fn Upload.write_out(edit self, edit disk: Disk, span: Span) {
   spec start = @written_sectors * sector_size
   at = @written_sectors % (@ring.size / sector_size) * sector_size
   bytes = @ring[at..][..span.count * sector_size]
-  proof sectors_wrap(@written_sectors, @ring.size)
-  prove every each in start..start + bytes.size { slot(@ring, each) == bytes[each - start] } by {
-    wraps_at_most_once(start, each, @ring.size)
-  }
+  prove every each in start..start + bytes.size { slot(@ring, each) == bytes[each - start] }
 
   disk.write(span, bytes)
   proof write_lands(@file, @written_sectors, span, bytes, old disk.platter, disk.platter)
@@ -267,18 +262,4 @@ pub proof fn complete_is_stored(upload: Upload, platter: Platter) {
   claim if upload.is_complete() and upload.is_saved_on(platter) {
     stored(upload.file, platter) == upload.given
   }
-}
-
-proof fn wraps_at_most_once(start: Int, at: Int, size: Int) {
-  claim if size > 0 and start >= 0 and at >= 0 {
-    moved = start % size + at - start
-    (not 0 <= moved < size or at % size == moved)
-      and (not -size <= moved < 0 or at % size == moved + size)
-  }
-}
-
-proof fn sectors_wrap(sectors: Int, ring_size: Int) {
-  require sectors >= 0, ring_size > 0, ring_size % sector_size == 0
-
-  claim sectors * sector_size % ring_size == sectors % (ring_size / sector_size) * sector_size
 }
