@@ -13,7 +13,7 @@ import ./src/disk { Disk }
 import ./src/geometry { Geometry, Timing, sector_size }
 import ./src/layout { Layout, can_feed, has_room }
 import ./src/platter { Platter }
-import ./src/scheduler { Scheduler, are_served, is_apart_from, is_topped_up }
+import ./src/scheduler { Scheduler, are_served, is_apart_from, is_topped_up, no_time_has_passed }
 import ./src/space { Edge, FreeSpace }
 import ./src/stream { Stream, hand_over }
 import ./src/upload { Upload, complete_is_stored }
@@ -442,6 +442,9 @@ pub fn Volume.run_round(edit self, deliver: fn(Cue, [u8])) -> RoundReport {
   claim result.uploading.micros() == @scheduler.disk.time_writing - was.disk.time_writing
   claim result.promised.micros() + result.uploading.micros() <= was.round
   claim before Disk.read(_, _, _) { Disk.write never called }
+
+  // A player needs its block as the round begins, so none waits while the disk's time passes.
+  claim before hand_over(_, _, _) { no_time_has_passed() }
 
   // Each stream is handed its block, and all that's handed over was uploaded at that offset.
   claim are_served(was.streams, was.rounds_done)

@@ -193,6 +193,7 @@ pub fn Scheduler.run_round(
   }
 
   claim are_served(old @streams, old @rounds_done)
+  claim before hand_over(_, _, _) { no_time_has_passed() }
 
   // No stream is dropped before its last block has played.
   claim every before in old @streams {
@@ -352,6 +353,11 @@ pub spec fn are_served(streams: [Stream], now: Int) -> Bool {
     and every hand_over(cue, bytes, _) returned _ {
       any stream in streams { stream.is_block(now - stream.first_round, cue, bytes) }
     }
+}
+
+// Nothing has moved the disk's clock on.
+pub spec fn no_time_has_passed() -> Bool {
+  Disk.read never called and Disk.write never called and Disk.idle_until never called
 }
 
 spec fn due_count(streams: [Stream], now: Int) -> Int {
