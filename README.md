@@ -41,7 +41,7 @@ fn main() {
 | `create(name, size, rate)` | Sets aside room for a file. |
 | `write(name, bytes)` | Takes as many of its next bytes as the upload buffer holds, and returns how many. |
 | `play(film, tracks)` | Starts them all after one round of buffering, or fails and says why. |
-| `run_round(deliver)` | Runs one round of simulated time, passes on each stream's bytes, and reports how the time was spent. To play in real time, call it once per round. |
+| `run_round(deliver)` | Passes on each stream's bytes, runs one round of simulated time while they play, and reports how the time was spent. To play in real time, call it once per round. |
 | `stop(playback)`, `remove(name)` | End a playback, and delete a file or cancel its upload. |
 | `is_ready`, `is_playing`, `info`, `names`, `promised`, `free_bytes` | Say how things stand. |
 
@@ -56,7 +56,7 @@ where a transfer includes its track switches and the arm's way back over them. A
 
 ## What's proved
 These hold on any data sheet, and after any series of calls.
-- **No stream runs dry.** No round is overbooked or ends late. From the round after its buffering until its last block, every round hands each stream its next block, once, and hands over nothing else. A block starts where the last one ended, and lasts for its round at the file's rate, unless the file ends first.
+- **No stream runs dry.** No round is overbooked or ends late. From the round after its buffering until its last block, every round hands each stream its next block, once, before it reads or writes anything, and hands over nothing else. A block starts where the last one ended, and lasts for its round at the file's rate, unless the file ends first.
 - **What plays is what was uploaded.** The bytes that a stream is handed are the ones that `write` took for that file, at that offset, whatever else is stored or removed.
 - **A film and its tracks start together,** in the same round, or else the request is refused and nothing changes. Ready files are refused only if the sum above doesn't fit.
 - **Uploads keep out of the promise.** The time that the disk itself counts as writing is no more than the round less the promise, and it all comes after the reads. Only `run_round` uses the disk.

@@ -161,8 +161,8 @@ pub fn Scheduler.stop(edit self, playback: Playback) -> Bool {
   @streams.size < before
 }
 
-// Runs one round: the streams' reads, and then the uploads' writes. It calls `deliver` with what
-// each stream plays meanwhile.
+// Runs one round. It calls `deliver` with what each stream plays in it, and while that plays come
+// the streams' reads, and then the uploads' writes.
 pub fn Scheduler.run_round(
   edit self,
   edit uploads: [Upload],
@@ -214,6 +214,7 @@ pub fn Scheduler.run_round(
   promised = @promised()
   leftover = @leftover()
 
+  play_blocks(@streams, now, deliver)
   top_up(edit @streams, edit @disk)
   prove every stream in @streams {
     stream.file.blocks.round == @round
@@ -230,7 +231,6 @@ pub fn Scheduler.run_round(
   copy_in_background(edit uploads, now, edit @disk, leftover)
   uploading = @disk.clock - reads_end
 
-  play_blocks(@streams, now, deliver)
   drop_finished(edit @streams, now)
   @disk.idle_until(start + @round)
   @rounds_done = next_round
@@ -251,7 +251,6 @@ fn top_up(edit streams: [Stream], edit disk: Disk) {
   claim disk.clock <= old disk.clock + promise(disk.timing, old streams)
   claim streams.sum(stream => stream.share) == (old streams).sum(stream => stream.share)
   claim if are_distinct(old streams) { are_distinct(streams) }
-  claim every now: Size { due_count(streams, now) == due_count(old streams, now) }
   claim every before in old streams {
     any after in streams { is_topped_up(before, after) }
   }
