@@ -144,3 +144,36 @@ test "the largest disk can be one file" {
   for _ in 0..2 { _ = volume.run_round((_, bytes) => played.extend(bytes)) }
   expect played == contents(700, 0) and volume.info("audio")?.runs[0].first_sector == (1 << 40) - 2
 }
+
+test "files that haven't been given bytes yet don't hold up a short upload" {
+  var volume = small_volume()
+  volume.create("film", 1_400_000, 102_400)
+  volume.create("audio", 1000, 5120)
+  for i in 0..10 { volume.create("later {i}", 1000, 5120) }
+  for _ in 0..each(0..12) { _ = volume.pass_round() }
+
+  _ = volume.write("film", contents(1_400_000, 0))
+  _ = volume.write("audio", contents(1000, 1))
+  for _ in 0..2 { _ = volume.pass_round() }
+  expect volume.is_ready("audio") and not volume.is_ready("film")
+}
+
+test "uploads take turns in the gaps between showings of a clip" {
+  var volume = small_volume()
+  volume.store("clip", contents(2 * 700 * 512, 0), 700 * 5120)
+  volume.create("film", 1_000_000, 102_400)
+  volume.create("audio", 1000, 5120)
+  for _ in 0..each(0, 1) { _ = volume.pass_round() }
+
+  _ = volume.write("film", contents(1_000_000, 1))
+  _ = volume.write("audio", contents(1000, 2))
+
+  // The clip has three rounds in every four to itself.
+  for _ in 0..2 {
+    _ = volume.play("clip")
+    for _ in 0..3 { expect volume.pass_round().uploading == 0s }
+    expect volume.pass_round().uploading > 0s
+  }
+
+  expect volume.is_ready("audio")
+}
