@@ -1,0 +1,84 @@
+// Checks that uploads share the leftover time, while files come and go and a clip has some of the
+// rounds to itself.
+
+import playback { DiskModel, Pace, Settings, Volume, ZoneModel }
+import random
+
+// An upload whose buffer is kept full. Since the disk last wrote any of it, it has `missed` some
+// rounds that had no playback, and the `others` have had bytes written.
+data Sender { name: Text, missed: Int = 0, others: Set<Text> = Set() }
+
+type Office { volume: Volume, bytes: List<u8>, senders: List<Sender> = [] }
+
+fn Office.new(pace: Pace, upload_buffer: Size) -> Office {
+  // A round of 100ms writes about 80,000 bytes.
+  sheet = DiskModel {
+    zones: [ZoneModel { tracks: 1_000_000, sectors_per_track: 20 }],
+    rotation: 10ms,
+    settle: 2ms,
+    stroke: 3ms,
+    track_switch: 1ms,
+  }
+
+  var volume = Volume.new(sheet, Settings { round: 100ms, upload_buffer, pace })
+  bytes = List.filled(200_000, u8(1))
+
+  // The clip leaves too little of a round for any write.
+  volume.create("clip", 70_000, 700_000)
+  var sent = 0
+  while not volume.is_ready("clip") {
+    sent += volume.write("clip", bytes[sent..70_000])
+    _ = volume.run_round((_, _) => {})
+  }
+
+  Office { volume, bytes }
+}
+
+fn Office.start_sending(edit self, name: Str) {
+  expect @volume.write(name, @bytes) < @bytes.size
+  @senders.push(Sender { name })
+}
+
+fn Office.run_round(edit self) {
+  report = @volume.run_round((_, _) => {})
+
+  // A full buffer only takes more bytes if some have left it.
+  var served = Set<Text>()
+  for sender in @senders {
+    if @volume.write(sender.name, @bytes) > 0 { served.add(sender.name) }
+  }
+
+  for edit sender in @senders {
+    if served.has(sender.name) {
+      sender = Sender { name: sender.name }
+    } else {
+      if report.promised == 0s { sender.missed += 1 }
+      sender.others.add_all(served)
+      expect sender.missed <= sender.others.size
+    }
+  }
+}
+
+test "an upload waits for no more than a round for each of the others" (seed: u64, pace: Pace) {
+  var rng = random.new(seed)
+  var office = Office.new(pace, 20_000 + rng.below(150_000)), names = List<Text>()
+  for step in 0..80 {
+    match rng.below(10) {
+      0 | 1 => {
+        name = "file {step}"
+        office.volume.create(name, 20_000_000, [5120, 512_000][rng.below(2)])
+        names.push(name)
+
+        // The rest never get any bytes.
+        if rng.below(2) == 0 { office.start_sending(name) }
+      }
+      2 => if not names.is_empty() {
+        name = names.remove(rng.below(names.size))
+        office.volume.remove(name)
+        office.senders.retain(sender => sender.name != name)
+      }
+      3 => if office.volume.promised() == 0s { _ = office.volume.play("clip") }
+      else => office.run_round()
+    }
+  }
+}
