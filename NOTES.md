@@ -22,6 +22,6 @@
 - A playback starts at the beginning and can't pause. Each of its files keeps its share of the round until its own last block has played.
 - A round that plays no whole number of bytes is rounded so that the stream is less than a byte ahead. A file slower than a byte a round gets some empty deliveries.
 - A round's deliveries come in no particular order.
-- Uploads take turns to go first in a round.
+- Uploads are a queue, and the first one that writes anything in a round goes to the back. So no turn is spent on a file that has no bytes waiting, or on a round that has no time left over.
 - So that the arithmetic fits in 64 bits, a disk has at most 512 TiB in 512-byte sectors, each of its times is at most a second, and a round is from 1ms to an hour. No zone may have longer tracks than the one outside it.
 - A volume lasts for 2^56 playbacks and 146,000 years of simulated time. Past either, the call panics.

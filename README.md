@@ -78,4 +78,4 @@ These hold on any data sheet, and after any series of calls.
 - Which error a refused call gives, and what `info`, `names`, `promised` and `free_bytes` report.
 - That an upload of many rounds gets to its end, and that uploads take turns.
 
-tests/museum.tests runs random days on random disks against a plain model, which says where each file must go, why a call is refused, and what each player is handed. At the end of a day, every upload has to finish and play back. test/full_size.stet times a full-length film: with its two tracks, 90 minutes (6.8 GB) took 9 seconds to upload and 5 to play in 12 galleries, in about as much memory as the files.
+tests/museum.tests runs random days on random disks against a plain model, which says where each file must go, why a call is refused, and what each player is handed. At the end of a day, every upload has to finish and play back. tests/turns.tests checks that no upload waits for more than a round for each of the others, and test/real_time.stet that uploads don't delay a delivery by the real clock. test/full_size.stet times a full-length film: with its two tracks, 90 minutes (6.8 GB) took 9 seconds to upload and 5 to play in 12 galleries, in about as much memory as the files.

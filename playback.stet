@@ -120,7 +120,7 @@ pub unique type Volume {
   geometry: Geometry,
   space: FreeSpace,
   files: Map<Text, File>,
-  uploads: List<Upload>,
+  uploads: List<Upload>,  // In the order of their turns.
   scheduler: Scheduler,
 }
   claim @settings.upload_buffer >= 1 and @scheduler.round == @settings.round.micros()

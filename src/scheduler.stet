@@ -228,7 +228,7 @@ pub fn Scheduler.run_round(
   reads_end = @disk.clock
   reading = reads_end - start
 
-  copy_in_background(edit uploads, now, edit @disk, leftover)
+  copy_in_background(edit uploads, edit @disk, leftover)
   uploading = @disk.clock - reads_end
 
   drop_finished(edit @streams, now)
@@ -383,8 +383,9 @@ fn drop_finished(edit streams: List<Stream>, now: Size) {
   streams.retain(stream => now + 1 < stream.first_round + stream.file.block_count)
 }
 
-// The uploads take turns to go first, so that a long one doesn't hold up the rest.
-fn copy_in_background(edit uploads: [Upload], turn: Size, edit disk: Disk, leftover: Size) {
+// The uploads are a queue. The first one that writes anything goes to the back, so that a long one
+// doesn't hold up the rest.
+fn copy_in_background(edit uploads: [Upload], edit disk: Disk, leftover: Size) {
   proved require can_copy(uploads, disk.timing, disk.platter), disk.clock + leftover <= end_of_time
 
   claim disk.has_only_written(old disk) and disk.clock <= old disk.clock + leftover
@@ -395,21 +396,42 @@ fn copy_in_background(edit uploads: [Upload], turn: Size, edit disk: Disk, lefto
     }
   }
 
-  if uploads.is_empty() { return }
   deadline = disk.clock + leftover
-  first = turn % uploads.size
-  for at in first..first + uploads.size {
+  var leader: Size? = none
+  for i in 0..uploads.size {
     invariant disk.has_only_written(old disk) and disk.clock <= deadline
-    invariant have_copied(old uploads, uploads, old disk.platter, disk.platter)
     invariant every j, upload in uploads {
-      if (first <= j < at or j + uploads.size < at) and upload.is_waiting() {
-        disk.clock + disk.timing.time_for_a_sector() > deadline
-      }
+      upload.is_same_as((old uploads)[j]) and upload.is_saved_on(disk.platter)
     }
 
-    i = if at < uploads.size { at } else { at - uploads.size }
+    invariant have_spared_other_files(old uploads, old disk.platter, disk.platter)
+    invariant every j in 0..i {
+      if uploads[j].is_waiting() { disk.clock + disk.timing.time_for_a_sector() > deadline }
+    }
+
+    start = disk.clock
     uploads[i].flush(edit disk, deadline)
+    if leader is none and disk.clock > start { leader = i }
   }
+
+  prove have_copied(old uploads, uploads, old disk.platter, disk.platter)
+  if leader is some(at) { send_to_back(edit uploads, at) }
+}
+
+fn send_to_back(edit uploads: [Upload], at: Size) {
+  require at < uploads.size
+
+  claim every after in uploads {
+    any before in old uploads { identical(before, after) }
+  }
+
+  claim every before in old uploads {
+    any after in uploads { identical(before, after) }
+  }
+
+  claim if have_distinct_names(old uploads) { have_distinct_names(uploads) }
+
+  uploads[at..].rotate_left(1)
 }
 
 // Each upload has room of its own on this disk, and what it has written is still there.
@@ -425,18 +447,34 @@ pub spec fn is_apart_from(file: Layout, uploads: [Upload]) -> Bool {
   every upload in uploads { file.is_apart(upload.file) }
 }
 
-// They're the same uploads, what they've written is on the platter, and no other file has changed.
+// They're the same uploads in some order, what they've written is on the platter, and no other file
+// has changed.
 pub spec fn have_copied(
   were: [Upload],
   uploads: [Upload],
   before: Platter,
   after: Platter,
 ) -> Bool {
-  uploads.size == were.size
-    and (every i, upload in uploads { upload.is_same_as(were[i]) and upload.is_saved_on(after) })
-    and every file: Layout {
-      if is_apart_from(file, were) { stored(file, after) == stored(file, before) }
-    }
+  (every upload in uploads {
+    upload.is_saved_on(after) and any was in were { upload.is_same_as(was) }
+  })
+    and (every was in were {
+      any upload in uploads { upload.is_same_as(was) }
+    })
+    and (have_distinct_names(uploads) or not have_distinct_names(were))
+    and have_spared_other_files(were, before, after)
+}
+
+spec fn have_distinct_names(uploads: [Upload]) -> Bool {
+  every i, upload in uploads {
+    every j in 0..i { uploads[j].name != upload.name }
+  }
+}
+
+spec fn have_spared_other_files(uploads: [Upload], before: Platter, after: Platter) -> Bool {
+  every file: Layout {
+    if is_apart_from(file, uploads) { stored(file, after) == stored(file, before) }
+  }
 }
 
 // The same stream, with one more block read unless it had them all.
