@@ -64,7 +64,7 @@ These hold on any data sheet, and after any series of calls.
 - **Running streams are left alone** by `create`, `write`, `remove` and `play`, and `stop` ends only the playback that it's given. A file can't be removed while it plays.
 - **Files never overlap,** and no free sector is lost. A file is in runs of whole blocks, in zones that can feed it, and no gap that could hold and feed one of its blocks is left nearer to its edge when it's created. A valid new file is refused only if the outermost zone is too slow for it, or the usable gaps are too small.
 - **A stream's buffer** is at most two rounds of its data, each rounded up to a sector.
-- **The simulated disk** never takes longer than its stated timing, and reads back what was written.
+- **The simulated disk** has its data sheet's zones and times, with the longest tracks outermost. It never takes longer than its stated timing, and reads back what was written. A data sheet and settings are accepted exactly when they're within the limits in NOTES.md, and a round has time to read a sector.
 - **No index, sum or division in the package can panic, and every loop ends.**
 
 ## Where the proofs stop
@@ -74,7 +74,7 @@ These hold on any data sheet, and after any series of calls.
 - The proofs take the stated timing as given, and use the code's own formula for a read's worst case.
 
 ## What's only tested
-- That the zones, the stated timing and each read's worst case follow the data sheet, and that a sound data sheet and settings are accepted.
+- The formulas that turn the data sheet's times into the worst case of a seek or a read, and that the disk goes at the `pace` that was asked for.
 - Which error a refused call gives, and what `info`, `names`, `promised` and `free_bytes` report.
 - That an upload of many rounds gets to its end, and that uploads take turns.
 

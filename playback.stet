@@ -195,7 +195,21 @@ spec fn has_ready(files: Map<Text, File>, wanted: Layout) -> Bool {
 }
 
 pub fn Volume.new(model: DiskModel, settings: Settings = Settings {}) -> Volume fails SetupError {
-  claim if succeeds { result.settings == settings }
+  claim if succeeds {
+    result.settings == settings
+      and result.geometry.follows(model)
+      and result.files.is_empty()
+      and result.scheduler.streams.is_empty()
+  }
+
+  // A round has to have time for the arm's two strokes, and for a sector of the outermost zone.
+  spec turn = model.rotation.micros()
+  spec overhead = 2 * model.stroke.micros() + model.settle.micros() + turn
+  claim succeeds
+    == (model.is_sound()
+      and settings.upload_buffer >= 1
+      and 1ms <= settings.round <= 1h
+      and overhead + turn.ceil_div(model.zones[0].sectors_per_track) <= settings.round.micros())
 
   shape = Geometry.new(model) catch problem { fail :bad_disk(problem) }
   round = RoundLength.of(settings.round.micros()) else fail :bad_round

@@ -26,6 +26,15 @@ test "impossible settings are refused" {
   expect Volume.new(small_disk(), Settings { upload_buffer: 0 }) fails :bad_upload_buffer
 }
 
+test "the disk goes at the pace that the settings give" {
+  // A write of sector 0 takes 100us. At worst, it first settles and waits for a whole turn.
+  (pace, time) = each((Pace.typical, 100us), (Pace.worst, 12_100us))
+  var volume = small_volume(pace)
+  volume.create("film", 1, 100_000)
+  _ = volume.write("film", "a")
+  expect volume.pass_round().uploading == time
+}
+
 test "demanding files go outside and the others inside, whichever comes first" {
   var volume = small_volume()
   volume.create("audio", 10_240, 5120)

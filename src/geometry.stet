@@ -25,6 +25,27 @@ pub data DiskModel {
   track_switch: Duration,  // Moving on to the next track in the middle of a transfer.
 }
 
+// It describes a disk whose outer tracks are the fastest, and that's within the limits above.
+pub spec fn DiskModel.is_sound(self) -> Bool {
+  @zones.size > 0
+    and (every i, zone in @zones {
+      zone.tracks >= 1
+        and zone.sectors_per_track >= 1
+        and (i == 0 or zone.sectors_per_track <= @zones[i - 1].sectors_per_track)
+        and sectors_in(@zones[..i]) + zone.tracks * zone.sectors_per_track <= max_sectors
+    })
+    and 0s < @rotation <= 1s
+    and 0s <= @settle <= 1s
+    and 0s <= @stroke <= 1s
+    and 0s <= @track_switch <= 1s
+}
+
+spec fn tracks_in(zones: [ZoneModel]) -> Int { zones.sum(zone => zone.tracks) }
+
+spec fn sectors_in(zones: [ZoneModel]) -> Int {
+  zones.sum(zone => zone.tracks * zone.sectors_per_track)
+}
+
 pub type BadModel = no_zones | empty_zone(Size) | faster_inside(Size) | too_large | bad_timing
 
 pub BadModel is Shown {
@@ -173,9 +194,36 @@ pub spec fn are_in_order(zones: [Zone]) -> Bool {
   }
 }
 
+// It has the data sheet's times and zones.
+pub spec fn Geometry.follows(self, model: DiskModel) -> Bool {
+  @timing.rotation == model.rotation.micros()
+    and @timing.settle == model.settle.micros()
+    and @timing.stroke == model.stroke.micros()
+    and @timing.track_switch == model.track_switch.micros()
+    and @timing.tracks == tracks_in(model.zones)
+    and @zones.size == model.zones.size
+    and are_laid_out(@zones, model.zones)
+}
+
+// Each has its stated size, and starts where the ones outside it end.
+spec fn are_laid_out(zones: [Zone], stated: [ZoneModel]) -> Bool {
+  zones.size <= stated.size and every i, zone in zones {
+    zone.tracks == stated[i].tracks
+      and zone.sectors_per_track == stated[i].sectors_per_track
+      and zone.first_track == tracks_in(stated[..i])
+      and zone.first_sector == sectors_in(stated[..i])
+  }
+}
+
 pub fn Geometry.new(model: DiskModel) -> Geometry fails BadModel {
+  claim succeeds == model.is_sound()
+  claim if succeeds { result.follows(model) }
+
   var zones = List<Zone>(), sectors: Sectors = 0, tracks: Sectors = 0
   for index, zone in model.zones {
+    invariant zones.size == index and are_laid_out(zones, model.zones)
+    invariant sectors == sectors_in(model.zones[..index])
+      and tracks == tracks_in(model.zones[..index])
     invariant every each in zones {
       each.first_sector + each.sectors() <= sectors and each.first_track + each.tracks <= tracks
     }
