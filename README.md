@@ -63,6 +63,7 @@ These hold on any data sheet, and after any series of calls.
 - **Uploads get the rest.** Once `write` has taken all of a file, it's ready after any round that leaves enough unpromised time unused for a seek across the disk and two turns.
 - **Running streams are left alone** by `create`, `write`, `remove` and `play`, and `stop` ends only the playback that it's given. A file can't be removed while it plays.
 - **Files never overlap,** and no free sector is lost. A file is in runs of whole blocks, in zones that can feed it, and no gap that could hold and feed one of its blocks is left nearer to its edge when it's created. A valid new file is refused only if the outermost zone is too slow for it, or the usable gaps are too small.
+- **A refusal gives a true reason,** such as a name that's missing or taken, a track that's still uploading, or a file that's playing or too fast.
 - **A stream's buffer** is at most two rounds of its data, each rounded up to a sector.
 - **The simulated disk** has its data sheet's zones and times, with the longest tracks outermost. It never takes longer than its stated timing, and reads back what was written. A data sheet and settings are accepted exactly when they're within the limits in NOTES.md, and a round has time to read a sector.
 - **No index, sum or division in the package can panic, and every loop ends.**
@@ -75,7 +76,7 @@ These hold on any data sheet, and after any series of calls.
 
 ## What's only tested
 - The formulas that turn the data sheet's times into the worst case of a seek or a read, and that the disk goes at the `pace` that was asked for.
-- Which error a refused call gives, and what `info`, `names`, `promised` and `free_bytes` report.
+- Which error `Volume.new` gives, and `create` for an impossible size or rate. The times in a `busy` refusal, and what `info`, `names`, `promised` and `free_bytes` report.
 - That an upload of many rounds gets to its end, and that uploads take turns.
 
 tests/museum.tests runs random days on random disks against a plain model, which says where each file must go, why a call is refused, and what each player is handed. At the end of a day, every upload has to finish and play back. tests/turns.tests checks that no upload waits for more than a round for each of the others, and test/real_time.stet that uploads don't delay a delivery by the real clock. test/full_size.stet times a full-length film: with its two tracks, 90 minutes (6.8 GB) took 9 seconds to upload and 5 to play in 12 galleries, in about as much memory as the files.

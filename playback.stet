@@ -253,9 +253,16 @@ pub fn Volume.create(edit self, name: Str, size: Int, rate: Int) fails FileError
       and FileSize.of(size) is some(bytes)
       and Rate.of(rate) is some(speed) {
     wanted = Blocks { size: bytes, rate: speed, round: @scheduler.round }
-    not can_feed(@geometry.timing, @geometry.zones[0], wanted.round, wanted.sectors())
-      or not has_room(old @space, @geometry.timing, wanted)
+    if can_feed(@geometry.timing, @geometry.zones[0], wanted.round, wanted.sectors()) {
+      fails :no_space and not has_room(old @space, @geometry.timing, wanted)
+    } else {
+      fails :too_fast
+    }
   }
+
+  claim (fails :name_taken) == (old @files).has(name)
+  claim if fails :bad_size { size < 1 }
+  claim if fails :bad_rate { rate < 1 }
 
   if @files.has(name) { fail :name_taken }
   if size < 1 { fail :bad_size }
@@ -294,6 +301,10 @@ pub fn Volume.write(edit self, name: Str, bytes: [u8]) -> Size fails FileError {
   claim succeeds
     == ((old @files).get(name) is some(was)
       and was.given.size + bytes.size <= was.layout.blocks.size)
+  claim if fails {
+    if @files.has(name) { fails :too_many_bytes } else { fails :not_found }
+  }
+
   claim if fails { identical(self, old self) }
   claim differ_only_at(name, old @files, @files)
   claim if succeeds {
@@ -326,6 +337,10 @@ pub fn Volume.remove(edit self, name: Str) fails FileError {
   claim succeeds
     == ((old @files).get(name) is some(was)
       and not any each in old @scheduler.streams { identical(each.file, was.layout) })
+  claim if fails {
+    if @files.has(name) { fails :in_use } else { fails :not_found }
+  }
+
   claim if fails { identical(self, old self) } else { not @files.has(name) }
   claim differ_only_at(name, old @files, @files)
 
@@ -367,6 +382,16 @@ pub fn Volume.play(edit self, film: Str, tracks: [Str] = []) -> Playback fails R
   claim if @is_ready(film) and every name in tracks { @is_ready(name) } {
     booked = @geometry.timing.sweep_travel() + (old @scheduler.streams).sum(each => each.share)
     fails == (booked + @share_of(film) + tracks.sum(name => @share_of(name)) > @scheduler.round)
+  }
+
+  // A refusal gives a true reason.
+  claim if fails :not_found(name) { (name == film or tracks.has(name)) and not @files.has(name) }
+  claim if fails :still_uploading(name) {
+    (name == film or tracks.has(name)) and @files.has(name) and not @is_ready(name)
+  }
+
+  claim if fails :busy(_) {
+    @is_ready(film) and every name in tracks { @is_ready(name) }
   }
 
   layouts = @layouts_of(film, tracks)
