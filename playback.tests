@@ -154,6 +154,51 @@ test "the largest disk can be one file" {
   expect played == contents(700, 0) and volume.info("audio")?.runs[0].first_sector == (1 << 40) - 2
 }
 
+type Few = Int where 1 <= it <= 50
+type Micros = Int where 0 <= it <= 1_000_000
+type Positive = Int where 1 <= it <= 1_000_000
+
+// Such a round can be too short for the claim that uploads get the rest to say anything.
+test "a file is stored and played in the shortest round that its disk allows" (
+  tracks: Few,
+  sectors_per_track: Few,
+  rotation: Positive,
+  settle: Micros,
+  stroke: Micros,
+  track_switch: Micros,
+  upload_buffer: Positive,
+  is_demanding: Bool,
+  pace: Pace,
+) {
+  model = DiskModel {
+    zones: List.filled(4, ZoneModel { tracks, sectors_per_track }),
+    rotation: rotation * 1us,
+    settle: settle * 1us,
+    stroke: stroke * 1us,
+    track_switch: track_switch * 1us,
+  }
+
+  round = max(1000, 2 * stroke + settle + rotation + rotation.ceil_div(sectors_per_track))
+  rate = 512_000_000 / round  // Up to a sector a round.
+  demanding_rate = if is_demanding { rate } else { rate + 1 }
+  var volume =
+    Volume.new(model, Settings { round: round * 1us, demanding_rate, upload_buffer, pace })
+
+  // It has three blocks, and each round writes at least one.
+  bytes = contents(1400, 0)
+  volume.create("audio", bytes.size, rate)
+  var sent = 0
+  for _ in 0..3 {
+    sent += volume.write("audio", bytes[sent..])
+    _ = volume.pass_round()
+  }
+
+  show = volume.play("audio")
+  var played = List<u8>()
+  for _ in 0..1 + 3 { _ = volume.run_round((_, block) => played.extend(block)) }
+  expect played == bytes and not volume.is_playing(show)
+}
+
 test "files that haven't been given bytes yet don't hold up a short upload" {
   var volume = small_volume()
   volume.create("film", 1_400_000, 102_400)

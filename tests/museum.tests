@@ -154,6 +154,7 @@ fn Museum.check_place(edit self, name: Str, sectors: [Int]) {
   length = @block_sectors(info.size, info.rate)
   expect info.runs.all(run => run.sectors % length == 0)
   expect info.buffer_size == 2 * 512 * length
+  expect info.share.micros() == @worst_case([name]) - 2 * @sheet.stroke.micros()
 }
 
 fn Museum.remove(edit self, name: Str) {
@@ -280,6 +281,11 @@ fn Museum.check_standing(self) {
   expect @volume.free_bytes()
     == 512 * (@used.size - @titles.map((_, each) => each.sectors.size).sum())
   expect @players.all(player => @volume.is_playing(player.playback))
+  expect @volume.promised().micros() == @worst_case(@playing())
+  for name, title in @titles {
+    info = @info(name)
+    expect (info.size, info.rate, info.is_ready) == (title.bytes.size, title.rate, title.is_ready)
+  }
 }
 
 // The visitors go home, and the uploads finish. Then each file is played to its end.
