@@ -5,6 +5,12 @@
 - **Is "background copying" anything besides staff uploads?** It's taken to mean uploads. There's no copy from one file to another.
 - **Must files outlast the program?** The disk is simulated and the spec names no restart, so its sectors and the list of files are kept in memory only.
 - **How small is a "small" buffer, and which files are "demanding"?** Two rounds of the stream's data, and files of 500,000 bytes a second or more. The round and that rate are both settings.
+- **Should some of each round be kept for uploads?** None is, so they can wait for as long as the galleries stay full. Keeping some would admit fewer playbacks.
+- **Should a stream give up its share a round sooner?** It keeps it while its last block plays, though it has nothing left to read. So on a full disk, a looped film can't start again without a gap. The alternative is to free the share after the last read.
+- **Should a demanding file push a less demanding one inward?** Files get their places as they come, and slow ones go to the slowest tracks. So a film and its tracks can each be stored, and still never fit in a round together. The alternative is to move files, or to declare a film's tracks with it.
+- **Do very slow files, such as captions, need to be compact?** Each round of a file takes at least a sector, so 100 kB at 20 bytes a second takes 5 MB. The alternative is blocks that last for several rounds.
+- **Will a program have several volumes?** The spec has one disk, so each volume numbers its playbacks from 0. Given another volume's `Playback`, `stop` ends its own film of that number. The alternative is for the caller to name each volume.
+- **Should `upload_buffer` have a ceiling?** It has none, so with one that's larger than memory, `create` of a file that large ends the program. The alternative is to refuse the setting.
 
 ## Rules that must always hold
 1. Once my playback is admitted, it never runs dry while the disk keeps to its stated timing.

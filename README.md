@@ -72,11 +72,12 @@ These hold on any data sheet, and after any series of calls.
 - The package panics on purpose at two limits: 2^56 playbacks, and 146,000 years of simulated time. `stet add` counts three calls of `panic`, and lists a loop that only the claims show to end. The proofs don't cover running out of memory, a panic in Stet's own libraries, or one in your `deliver`.
 - A claim can't name the calls of a closure. So deliveries are proved as far as `hand_over`, a one-line function that calls `deliver`. That it does, and that nothing else does, is only tested.
 - The claims about a round are proved here for this project's closures. `stet add` also runs the proofs that rule out panics, which takes about a minute the first time.
-- The proofs take the stated timing as given, and use the code's own formula for a read's worst case.
+- The proofs use the code's own formulas for the worst case of a seek or a read.
+- Time in the proofs is the simulated disk's. In real time, it's up to you to call `run_round` once a round, and to keep `deliver` quick.
 
 ## What's only tested
 - The formulas that turn the data sheet's times into the worst case of a seek or a read, and that the disk goes at the `pace` that was asked for.
 - Which error `Volume.new` gives, and `create` for an impossible size or rate. The times in a `busy` refusal, and what `info`, `names`, `promised` and `free_bytes` report.
-- That an upload of many rounds gets to its end, and that uploads take turns.
+- That an upload of many rounds gets to its end, that any upload does if a round is shorter than a seek and two turns, and that uploads take turns.
 
 tests/museum.tests runs random days on random disks against a plain model, which says where each file must go, why a call is refused, and what each player is handed. At the end of a day, every upload has to finish and play back. tests/turns.tests checks that no upload waits for more than a round for each of the others, and test/real_time.stet that uploads don't delay a delivery by the real clock. test/full_size.stet times a full-length film: with its two tracks, 90 minutes (6.8 GB) took 9 seconds to upload and 5 to play in 12 galleries, in about as much memory as the files.

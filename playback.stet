@@ -18,6 +18,7 @@ import ./src/space { Edge, FreeSpace }
 import ./src/stream { Stream, hand_over }
 import ./src/upload { Upload, complete_is_stored }
 
+// A film and its tracks. It means nothing to any volume but the one whose `play` returned it.
 pub type Playback = stream.Playback
 
 pub type DiskModel = geometry.DiskModel
@@ -50,7 +51,9 @@ pub data Settings {
   // fill it from the inner edge.
   demanding_rate: Int = 500_000,
 
-  // The bytes that each upload may have waiting, and so the most that it can write in a round.
+  // The bytes that each upload may have waiting, and so the most that it can write in a round. It's
+  // rounded up to a sector, and counts each block's padding. `create` allocates it, or the file's
+  // room on the disk if that's less.
   upload_buffer: Int = 16 << 20,
 
   pace: Pace = :typical,
