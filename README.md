@@ -71,7 +71,7 @@ These hold on any data sheet, and after any series of calls.
 ## Where the proofs stop
 - The package panics on purpose at two limits: 2^56 playbacks, and 146,000 years of simulated time. `stet add` counts three calls of `panic`, and lists a loop that only the claims show to end. The proofs don't cover running out of memory, a panic in Stet's own libraries, or one in your `deliver`.
 - A claim can't name the calls of a closure. So deliveries are proved as far as `hand_over`, a one-line function that calls `deliver`. That it does, and that nothing else does, is only tested.
-- The claims about a round are proved here for this project's closures. `stet add` also runs the proofs that rule out panics, which takes about a minute the first time.
+- The claims about a round are proved here for this project's closures, and `stet prove` puts the same limit on most of the others. `stet add` also runs the proofs that rule out panics, which takes about a minute the first time.
 - The proofs use the code's own formulas for the worst case of a seek or a read.
 - Time in the proofs is the simulated disk's. In real time, it's up to you to call `run_round` once a round, and to keep `deliver` quick.
 
