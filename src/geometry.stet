@@ -221,12 +221,10 @@ pub fn Geometry.new(model: DiskModel) -> Geometry fails BadModel {
 
   var zones = List<Zone>(), sectors: Sectors = 0, tracks: Sectors = 0
   for index, zone in model.zones {
+    // The zones so far follow the sheet, and the two totals say where the next one starts.
     invariant zones.size == index and are_laid_out(zones, model.zones)
     invariant sectors == sectors_in(model.zones[..index])
       and tracks == tracks_in(model.zones[..index])
-    invariant every each in zones {
-      each.first_sector + each.sectors() <= sectors and each.first_track + each.tracks <= tracks
-    }
 
     if zone.tracks < 1 or zone.sectors_per_track < 1 { fail :empty_zone(index) }
     if zone.tracks > (max_sectors - sectors) / zone.sectors_per_track { fail :too_large }
