@@ -1,33 +1,38 @@
 # Notes
 
 ## Open questions about the spec
-- **May uploads use promised time that playback turned out not to need?** The spec says that copying "never takes time that a round has promised", so they don't. They get the round less the whole promise, and so they wait while playback has booked nearly all of it.
-- **Is "background copying" anything besides staff uploads?** It's taken to mean uploads. There's no copy from one file to another.
-- **Must files outlast the program?** The disk is simulated and the spec names no restart, so its sectors and the list of files are kept in memory only.
-- **How small is a "small" buffer, and which files are "demanding"?** Two rounds of the stream's data, and files of 500,000 bytes a second or more. The round and that rate are both settings.
-- **Should some of each round be kept for uploads?** None is, so they can wait for as long as the galleries stay full. Keeping some would admit fewer playbacks.
-- **Should a stream give up its share a round sooner?** It keeps it while its last block plays, though it has nothing left to read. So on a full disk, a looped film can't start again without a gap. The alternative is to free the share after the last read.
-- **Should a demanding file push a less demanding one inward?** Files get their places as they come, and slow ones go to the slowest tracks. So a film and its tracks can each be stored, and still never fit in a round together. The alternative is to move files, or to declare a film's tracks with it.
-- **Do very slow files, such as captions, need to be compact?** Each round of a file takes at least a sector, so 100 kB at 20 bytes a second takes 5 MB. The alternative is blocks that last for several rounds.
-- **Will a program have several volumes?** The spec has one disk, so each volume numbers its playbacks from 0. Given another volume's `Playback`, `stop` ends its own film of that number. The alternative is for the caller to name each volume.
-- **Should `upload_buffer` have a ceiling?** It has none, so with one that's larger than memory, `create` of a file that large ends the program. The alternative is to refuse the setting.
+None.
 
 ## Rules that must always hold
-1. Once my playback is admitted, it never runs dry while the disk keeps to its stated timing.
-2. I get a film together with every accessibility track that I asked for, in step, or I get none of them and nothing changes.
-3. An upload never takes time that the round has promised to playback.
-4. What I play is exactly what was uploaded, whatever else is stored or removed.
+1. Once my playback is admitted, it never runs dry while the disk keeps to its stated timing, across any number of laps. It only waits while it's paused, and for one round after a start or a jump.
+2. I get a film together with every accessibility track that I asked for, in step, or I get none of them and nothing changes. After any series of controls, they're all at the same position.
+3. An upload never takes time that the round has promised to playback, including a paused playback's and a finished track's.
+4. What I play is exactly what was uploaded for that position, whatever else is stored or removed.
 5. A stream's buffer holds no more than two rounds of its data, each rounded up to a sector.
 6. A file is stored in runs long enough that a round reads it with one seek, and a demanding file gets the outermost room that's free.
-7. If my files are ready, I'm refused only when the calculated worst case doesn't fit in a round.
+7. If my files are ready and my starting position is good, I'm refused only when the calculated worst case doesn't fit in a round. Once I'm admitted, no control is refused for lack of disk time.
+8. Nothing that I do with my playback's controls changes what another running playback is handed, or when.
+9. No refusal changes anything.
 
 ## Other rules
+- The disk and its list of files are in memory only, and don't outlast the program.
 - A file's size and rate are fixed when it's created, and it has at least one byte. A name is any text, and is compared exactly.
-- A file is never put in a zone that couldn't feed it when it plays alone, even if that's the only room left. Files are never moved, and every block takes the same room on the disk, including a short last one.
-- A file can't play until all of it is on the disk, or be removed while it plays.
-- A playback starts at the beginning and can't pause. Each of its files keeps its share of the round until its own last block has played.
+- A file is never put in a zone that couldn't feed it when it plays alone, even if that's the only room left. Files are never moved, so a film and its tracks can each be stored, and still never fit in a round together.
+- Every block of a file takes the same room on the disk, including a short last one. That's at least a sector, so 100 kB of captions at 20 bytes a second take 5 MB.
+- A file can't play until all of it is on the disk.
+- Every file keeps its share of the round, and can't be removed, until the whole playback ends or is stopped. That includes a pause, the playback's last round, and a short track that has finished.
+- A playback's length is its longest file's, rounded up to whole rounds. Its position is the time at which its next blocks start, and a file that has ended by then is handed nothing.
+- A position that's asked for is rounded down to a whole round. One below zero, or at or past the length, is a bad position.
+- `play` reports a missing or unfinished file first, then a bad position, then a busy disk.
+- A lap starts in the round straight after the longest file's last block, and each file's last block is marked as last on every lap. With looping off, a playback ends when it next reaches its end.
+- A pause holds from the next round, and so does resuming. Pausing a paused playback, or resuming a running one, changes nothing.
+- A jump changes the position at once, and costs a round of buffering, even to where the playback already is. The last jump before a round counts. A paused playback stays paused, and does any buffering that it owes meanwhile.
+- A playback that has ended or been stopped has no position, and each control is refused as ended, even a jump to a bad position.
+- Each volume numbers its playbacks from 0. Given another volume's `Playback`, a call acts on its own playback of that number.
 - A round that plays no whole number of bytes is rounded so that the stream is less than a byte ahead. A file slower than a byte a round gets some empty deliveries.
 - A round's deliveries come in no particular order.
+- Uploads are the only background copying. None of the round is kept for them, so they wait for as long as playback has booked nearly all of it.
+- `upload_buffer` has no ceiling. With one that's larger than memory, `create` of a file that large ends the program.
 - Uploads are a queue, and the first one that writes anything in a round goes to the back. So no turn is spent on a file that has no bytes waiting, or on a round that has no time left over.
 - So that the arithmetic fits in 64 bits, a disk has at most 512 TiB in 512-byte sectors, each of its times is at most a second, and a round is from 1ms to an hour. No zone may have longer tracks than the one outside it.
 - A volume lasts for 2^56 playbacks and 146,000 years of simulated time. Past either, the call panics.
