@@ -11,9 +11,10 @@ import ./src/blocks { Blocks, FileSize, Rate, RoundLength }
 import ./src/contents { stored }
 import ./src/disk { Disk }
 import ./src/geometry { Geometry, Timing, sector_size }
-import ./src/layout { Layout, can_feed, has_room }
+import ./src/layout { Layout, can_feed, has_room, most_blocks }
 import ./src/platter { Platter }
-import ./src/scheduler { Scheduler, are_served, is_apart_from, is_topped_up, no_time_has_passed }
+import ./src/playhead { Playhead }
+import ./src/scheduler { Scheduler, are_served, have_moved_on, is_apart_from, no_time_has_passed }
 import ./src/space { Edge, FreeSpace }
 import ./src/stream { Stream, hand_over }
 import ./src/upload { Upload, complete_is_stored }
@@ -398,7 +399,8 @@ pub fn Volume.play(edit self, film: Str, tracks: [Str] = []) -> Playback fails R
   }
 
   layouts = @layouts_of(film, tracks)
-  @scheduler.admit(layouts) catch busy { fail :busy(busy) }
+  start = Playhead { length: most_blocks(layouts), block: 0 }
+  @scheduler.admit(layouts, start) catch busy { fail :busy(busy) }
 }
 
 fn Volume.layouts_of(self, film: Str, tracks: [Str]) -> List<Frozen<Layout>> fails Refusal {
@@ -442,7 +444,8 @@ spec fn Volume.is_starting(self, playback: Playback, track: Int, name: Str) -> B
       and each.share == @share_of(name)
       and each.playback == playback
       and each.track == track
-      and each.first_round == @scheduler.rounds_done + 1
+      and each.playhead.block == 0
+      and not each.playhead.is_buffered
   }
 }
 
@@ -450,7 +453,7 @@ spec fn Volume.share_of(self, name: Str) -> Int {
   if @files.get(name) is some(file) { file.layout.share(@geometry.timing) } else { 0 }
 }
 
-// Stops a film and its tracks, and returns whether any of them was still playing.
+// Stops a film and its tracks, and returns whether they were still playing.
 pub fn Volume.stop(edit self, playback: Playback) -> Bool {
   claim never panics
   claim result == (old self).is_playing(playback) and identical(@files, old @files)
@@ -489,7 +492,7 @@ pub fn Volume.run_round(edit self, deliver: fn(Cue, [u8])) -> RoundReport {
   claim before hand_over(_, _, _) { no_time_has_passed() }
 
   // Each stream is handed its block, and all that's handed over was uploaded at that offset.
-  claim are_served(was.streams, was.rounds_done)
+  claim are_served(was.streams)
   claim every hand_over(cue, bytes, _) returned _ {
     any each in was.streams {
       each.playback == cue.playback
@@ -499,16 +502,8 @@ pub fn Volume.run_round(edit self, deliver: fn(Cue, [u8])) -> RoundReport {
     }
   }
 
-  // A stream goes on until its last block has played, and no other starts.
-  claim every before in was.streams {
-    if @scheduler.rounds_done < before.first_round + before.file.block_count {
-      any after in @scheduler.streams { is_topped_up(before, after) }
-    }
-  }
-
-  claim every after in @scheduler.streams {
-    any before in was.streams { is_topped_up(before, after) }
-  }
+  // A stream goes on until its playback ends, with its next block ready, and no other starts.
+  claim have_moved_on(was.streams, @scheduler.streams)
 
   // No file loses a byte, and one that has them all is ready after a round with time to spare.
   claim every name, _ in @files { (old @files).has(name) }

@@ -134,6 +134,19 @@ test "a file can't be removed from under its stream" {
   expect volume.remove("film") succeeds
 }
 
+test "a short track can't be removed until its whole playback ends" {
+  var volume = small_volume()
+  volume.store("film", contents(3 * 512, 0), 5120)
+  volume.store("audio", contents(512, 1), 5120)
+  _ = volume.play("film", ["audio"])
+  for _ in 0..1 + 3 {
+    expect volume.remove("audio") fails :in_use
+    _ = volume.pass_round()
+  }
+
+  expect volume.remove("audio") succeeds
+}
+
 test "the largest disk can be one file" {
   model = DiskModel {
     ..small_disk(),

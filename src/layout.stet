@@ -148,6 +148,18 @@ pub spec fn Layout.costs_at_most(self, timing: Timing, share: Int) -> Bool {
   every run in @runs { timing.share(run.span.zone, @block_sectors) <= share }
 }
 
+// How many rounds the longest of the files plays for.
+pub fn most_blocks(files: [Frozen<Layout>]) -> Count {
+  require not files.is_empty()
+
+  claim every file in files { file.block_count <= result }
+  claim any file in files { file.block_count == result }
+
+  var most: Count = files[0].block_count
+  for file in files { most = max(most, file.block_count) }
+  most
+}
+
 // A stream of the file holds two blocks.
 pub fn Layout.buffer_size(self) -> Int { 2 * @block_sectors * sector_size }
 

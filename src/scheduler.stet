@@ -8,7 +8,8 @@ import ./disk { Disk, Pace, end_of_time }
 import ./geometry { Timing, depth_grows, share_covers_read }
 import ./layout { Layout }
 import ./platter { Platter }
-import ./stream { Cue, Playback, Stream, hand_over }
+import ./playhead { Playhead }
+import ./stream { Cue, Playback, Stream, hand_over, is_topped_up }
 import ./upload { Upload }
 
 // The round that a refused playback would have needed, beside the one that there is.
@@ -35,11 +36,8 @@ pub type Scheduler {
   claim @disk.clock == @rounds_done * @round and @disk.clock <= end_of_time
   claim every stream in @streams { stream.file.blocks.round == @round }
 
-  // No stream runs dry: as a round begins, the block that plays in it has been read.
-  claim every stream in @streams {
-    stream.loaded == @rounds_done - stream.first_round + 1
-      and stream.loaded <= stream.file.block_count
-  }
+  // A film and its tracks are always at the same position.
+  claim are_in_step(@streams)
 
   // A playback and a track name just one stream.
   claim are_distinct(@streams) and every stream in @streams { Int(stream.playback) < @admitted }
@@ -57,6 +55,16 @@ spec fn are_distinct(streams: [Stream]) -> Bool {
   every i, one in streams {
     every j, other in streams {
       i == j or one.playback != other.playback or one.track != other.track
+    }
+  }
+}
+
+spec fn are_in_step(streams: [Stream]) -> Bool {
+  opaque
+
+  every one in streams {
+    every other in streams {
+      one.playback != other.playback or one.playhead == other.playhead
     }
   }
 }
@@ -86,8 +94,9 @@ fn Scheduler.shares(self) -> Int { @streams.sum(stream => stream.share) }
 
 // Starts all of the files, or none. Their first blocks are read in the next round, and play in the
 // one after.
-pub fn Scheduler.admit(edit self, files: [Frozen<Layout>]) -> Playback fails Busy {
+pub fn Scheduler.admit(edit self, files: [Frozen<Layout>], start: Playhead) -> Playback fails Busy {
   require not files.is_empty()
+  proved require not start.is_buffered
   proved require every file in files { file.blocks.round == @round and file.suits(@disk.timing) }
 
   // It's refused only if the worst case doesn't fit, and a refusal changes nothing.
@@ -104,7 +113,7 @@ pub fn Scheduler.admit(edit self, files: [Frozen<Layout>]) -> Playback fails Bus
           and stream.share == file.share(@disk.timing)
           and stream.playback == result
           and stream.track == track
-          and stream.first_round == @rounds_done + 1
+          and stream.playhead == start
       }
   }
 
@@ -118,7 +127,6 @@ pub fn Scheduler.admit(edit self, files: [Frozen<Layout>]) -> Playback fails Bus
     fail Busy { needed: (Int.of(needed) else Int.max_value()) * 1us, round: @round * 1us }
   }
 
-  first_round = @next_round()
   playback = Playback(@admitted)
   @admitted = Size.of(@admitted + 1) else playbacks_have_run_out()
   for track, file in files {
@@ -126,7 +134,7 @@ pub fn Scheduler.admit(edit self, files: [Frozen<Layout>]) -> Playback fails Bus
       == (old @streams).sum(stream => stream.share)
         + files[..track].sum(each => each.share(@disk.timing))
 
-    @streams.push(Stream.new(playback, track, file, @disk, first_round))
+    @streams.push(Stream.new(playback, track, file, @disk, start))
   }
 
   playback
@@ -150,6 +158,16 @@ pub fn Scheduler.is_reading(self, file: Frozen<Layout>) -> Bool {
   }
 
   @streams.any(stream => stream.file.runs[0] == file.runs[0])
+}
+
+// Where a playback is, or none if it has ended.
+pub fn Scheduler.playhead(self, playback: Playback) -> Playhead? {
+  claim (result is not none) == any stream in @streams { stream.playback == playback }
+  claim every stream in @streams {
+    if stream.playback == playback { result == stream.playhead }
+  }
+
+  @streams.first_where(stream => stream.playback == playback)?.playhead
 }
 
 // Stops a film and its tracks, and returns whether they were playing.
@@ -192,34 +210,22 @@ pub fn Scheduler.run_round(
     }
   }
 
-  claim are_served(old @streams, old @rounds_done)
+  claim are_served(old @streams)
   claim before hand_over(_, _, _) { no_time_has_passed() }
-
-  // No stream is dropped before its last block has played.
-  claim every before in old @streams {
-    if @rounds_done < before.first_round + before.file.block_count {
-      any after in @streams { is_topped_up(before, after) }
-    }
-  }
-
-  // And none appears from nowhere.
-  claim every after in @streams {
-    any before in old @streams { is_topped_up(before, after) }
-  }
+  claim have_moved_on(old @streams, @streams)
 
   if @disk.clock > end_of_time - @round { clock_has_run_out() }
-  now = @rounds_done
   next_round = @next_round()
   start = @disk.clock
   promised = @promised()
   leftover = @leftover()
 
-  play_blocks(@streams, now, deliver)
+  play_blocks(@streams, deliver)
+  drop_finished(edit @streams)
+  advance(edit @streams)
   top_up(edit @streams, edit @disk)
   prove every stream in @streams {
     stream.file.blocks.round == @round
-      and stream.loaded == min(now - stream.first_round + 2, stream.file.block_count)
-      and 0 <= now - stream.first_round + 1 <= stream.file.block_count
       and is_paid_for(stream, @disk.timing)
       and is_apart_from(stream.file, uploads)
       and stored(stream.file, @disk.platter) == stream.contents
@@ -231,7 +237,6 @@ pub fn Scheduler.run_round(
   copy_in_background(edit uploads, edit @disk, leftover)
   uploading = @disk.clock - reads_end
 
-  drop_finished(edit @streams, now)
   @disk.idle_until(start + @round)
   @rounds_done = next_round
   RoundReport { promised: promised * 1us, reading: reading * 1us, uploading: uploading * 1us }
@@ -243,7 +248,7 @@ fn clock_has_run_out() -> never {
   panic("the disk has run for 146,000 years of simulated time")
 }
 
-// Reads each stream's next block.
+// Reads each stream's next block, unless it's buffered already or the file has ended.
 fn top_up(edit streams: [Stream], edit disk: Disk) {
   proved require can_read(streams, disk)
 
@@ -308,50 +313,55 @@ fn sweep(edit streams: [Stream], edit disk: Disk) {
     prove identical(streams[i], (old streams)[i]) and is_paid_for(streams[i], timing)
     prove (old streams)[..i].sum(stream => stream.share)
       <= (old streams).sum(stream => stream.share)
-    if streams[i].has_unread() {
-      prove disk.clock <= end_of_time
-      proof next_is_paid_for(streams[i], timing)
-      prove every j in i..streams.size {
-        timing.depth(streams[i].next.first_track())
-          <= timing.depth((old streams)[j].next.first_track())
-      } by {
-        depth_grows(timing, streams[i].next.first_track(), (old streams)[j].next.first_track())
-      }
-
-      proof share_covers_read(timing, disk.track, streams[i].next)
-      spec reached = timing.depth(streams[i].next.first_track())
-      streams[i].load(edit disk)
+    prove disk.clock <= end_of_time
+    proof next_is_paid_for(streams[i], timing)
+    prove every j in i..streams.size {
+      timing.depth(streams[i].next.first_track())
+        <= timing.depth((old streams)[j].next.first_track())
+    } by {
+      depth_grows(timing, streams[i].next.first_track(), (old streams)[j].next.first_track())
     }
+
+    proof share_covers_read(timing, disk.track, streams[i].next)
+    spec reached = if streams[i].has_unread() {
+      timing.depth(streams[i].next.first_track())
+    } else {
+      reached
+    }
+
+    streams[i].load(edit disk)
   }
 }
 
-fn play_blocks(streams: [Stream], now: Size, deliver: fn(Cue, [u8])) {
-  proved require every stream in streams {
-    now < stream.first_round
-      or now - stream.first_round < stream.loaded <= now - stream.first_round + 2
-  }
-
-  claim are_served(streams, now)
+fn play_blocks(streams: [Stream], deliver: fn(Cue, [u8])) {
+  claim are_served(streams)
 
   for i, stream in streams {
-    invariant are_served(streams[..i], now)
+    invariant are_served(streams[..i])
 
-    if now >= stream.first_round { stream.play(now - stream.first_round, deliver) }
+    if stream.is_due() { stream.play(deliver) }
   }
 }
 
-// Each stream that has started was handed its block for this round, once, and nothing else was
-// handed over.
-pub spec fn are_served(streams: [Stream], now: Int) -> Bool {
-  hand_over.calls.size == due_count(streams, now)
+// Each stream that was due was handed the block at its playhead, once, and nothing else was handed
+// over.
+pub spec fn are_served(streams: [Stream]) -> Bool {
+  hand_over.calls.size == streams.count(stream => is_owed_a_block(stream))
     and (every stream in streams {
-      now < stream.first_round or any hand_over(cue, bytes, _) returned _ {
-        stream.is_block(now - stream.first_round, cue, bytes)
+      not is_owed_a_block(stream) or any hand_over(cue, bytes, _) returned _ {
+        stream.is_block(stream.playhead.block, cue, bytes)
       }
     })
     and every hand_over(cue, bytes, _) returned _ {
-      any stream in streams { stream.is_block(now - stream.first_round, cue, bytes) }
+      any stream in streams {
+        is_owed_a_block(stream) and stream.is_block(stream.playhead.block, cue, bytes)
+      }
     }
+}
+
+// These are the only reasons for which a stream may be handed nothing.
+spec fn is_owed_a_block(stream: Stream) -> Bool {
+  stream.playhead.is_buffered and stream.playhead.block < stream.file.block_count
 }
 
 // Nothing has moved the disk's clock on.
@@ -359,28 +369,30 @@ pub spec fn no_time_has_passed() -> Bool {
   Disk.read never called and Disk.write never called and Disk.idle_until never called
 }
 
-spec fn due_count(streams: [Stream], now: Int) -> Int {
-  streams.count(stream => stream.first_round <= now)
-}
-
-// Drops the streams whose last block plays in this round.
-fn drop_finished(edit streams: List<Stream>, now: Size) {
-  proved require every stream in streams { stream.share >= 0 and stream.first_round <= now + 1 }
+// Drops the streams of each playback that ends with this round.
+fn drop_finished(edit streams: List<Stream>) {
+  proved require every stream in streams { stream.share >= 0 }
 
   claim streams.sum(stream => stream.share) <= (old streams).sum(stream => stream.share)
   claim if are_distinct(old streams) { are_distinct(streams) }
   claim every stream in streams {
-    now + 1 < stream.first_round + stream.file.block_count
-      and any before in old streams { identical(before, stream) }
+    not stream.playhead.is_ending() and any before in old streams { identical(before, stream) }
   }
 
   claim every before in old streams {
-    if now + 1 < before.first_round + before.file.block_count {
-      any stream in streams { identical(before, stream) }
-    }
+    before.playhead.is_ending() or any stream in streams { identical(before, stream) }
   }
 
-  streams.retain(stream => now + 1 < stream.first_round + stream.file.block_count)
+  streams.retain(stream => not stream.playhead.is_ending())
+}
+
+// Moves each playback past the blocks that it has just been handed.
+fn advance(edit streams: [Stream]) {
+  proved require every stream in streams { not stream.playhead.is_ending() }
+
+  for edit stream in streams {
+    if stream.playhead.is_due() { stream.set_playhead(stream.playhead.advanced()) }
+  }
 }
 
 // The uploads are a queue. The first one that writes anything goes to the back, so that a long one
@@ -477,15 +489,19 @@ spec fn have_spared_other_files(uploads: [Upload], before: Platter, after: Platt
   }
 }
 
-// The same stream, with one more block read unless it had them all.
-pub spec fn is_topped_up(before: Stream, after: Stream) -> Bool {
-  after.loaded == before.loaded + (if before.loaded < before.file.block_count { 1 } else { 0 })
-    and identical(after.file, before.file)
-    and after.playback == before.playback
-    and after.track == before.track
-    and after.contents == before.contents
-    and after.share == before.share
-    and after.first_round == before.first_round
+// Each stream is a round further on. None is dropped unless its whole playback has played to the
+// end, and none appears from nowhere.
+pub spec fn have_moved_on(were: [Stream], streams: [Stream]) -> Bool {
+  (every was in were {
+    was.playhead.may_end() or any stream in streams { has_moved_on(was, stream) }
+  })
+    and every stream in streams {
+      any was in were { has_moved_on(was, stream) }
+    }
+}
+
+spec fn has_moved_on(was: Stream, stream: Stream) -> Bool {
+  stream.is_same_as(was) and stream.playhead.is_a_round_after(was.playhead)
 }
 
 proof fn next_is_paid_for(stream: Stream, timing: Timing) {

@@ -1,5 +1,6 @@
 import ./blocks { Blocks }
 import ./geometry { Geometry }
+import ./layout { most_blocks }
 import ./samples { small_disk }
 import ./space { Edge, FreeSpace }
 
@@ -20,6 +21,10 @@ fn Rig.place(edit self, blocks: Blocks, edge: Edge) -> Frozen<Layout> {
   Frozen.of(Layout.place(blocks, edge, @geometry.timing, @geometry.zones[0], edit @space))
 }
 
+fn Rig.admit(edit self, files: [Frozen<Layout>]) -> Playback {
+  @scheduler.admit(files, Playhead { length: most_blocks(files), block: 0 })
+}
+
 fn Rig.run_round(edit self) -> RoundReport {
   @scheduler.run_round(edit @uploads, (_, _) => {})
 }
@@ -35,13 +40,13 @@ test "a film and its tracks are admitted or refused together" {
   var rig = Rig.new(:worst)
   film = rig.file(3, 200, :outer)  // Its share is 34,060us.
   audio = rig.file(3, 1, :inner)   // Its share is 12,500us.
-  first = rig.scheduler.admit([film, audio])
+  first = rig.admit([film, audio])
   expect rig.scheduler.promised() == 6120 + 34_060 + 12_500
 
   // There's room for the film and one track, but not for two.
-  expect rig.scheduler.admit([film, audio, audio]) fails Busy { needed: 111_740us, round: 100ms }
+  expect rig.admit([film, audio, audio]) fails Busy { needed: 111_740us, round: 100ms }
   expect rig.scheduler.streams.size == 2
-  second = rig.scheduler.admit([film, audio])
+  second = rig.admit([film, audio])
 
   expect rig.scheduler.stop(first) and not rig.scheduler.stop(first)
   expect rig.scheduler.streams.map(stream => stream.playback) == [second, second]
@@ -56,15 +61,15 @@ test "a round can be booked to its last microsecond" {
   blocks = Blocks { size: 200 * 512, rate: 1 << 30, round: rig.scheduler.round }
   film = rig.place(blocks, :outer)
   if spare == 0 {
-    expect rig.scheduler.admit([film, film]) succeeds
+    expect rig.admit([film, film]) succeeds
   } else {
-    expect rig.scheduler.admit([film, film]) fails Busy { .. }
+    expect rig.admit([film, film]) fails Busy { .. }
   }
 }
 
 test "a playback starts after one round, and gives its time back when it ends" {
   var rig = Rig.new(:typical)
-  _ = rig.scheduler.admit([rig.file(3, 200, :outer), rig.file(2, 1, :inner)])
+  _ = rig.admit([rig.file(3, 200, :outer), rig.file(2, 1, :inner)])
   var rounds = List<List<(Int, Int)>>(), promises = List<Duration>()
   for _ in 0..5 {
     var played = List<(Int, Int)>()
@@ -75,7 +80,7 @@ test "a playback starts after one round, and gives its time back when it ends" {
   }
 
   expect rounds == [[], [(0, 0), (1, 0)], [(0, 102_400), (1, 512)], [(0, 204_800)], []]
-  expect promises == [52_680us, 52_680us, 52_680us, 40_180us, 0us]
+  expect promises == [52_680us, 52_680us, 52_680us, 52_680us, 0us]
   expect rig.scheduler.disk.clock == 500_000
 }
 
@@ -84,8 +89,8 @@ test "a full round on the slowest disk uses nearly all of its promise, and no mo
   var rig = Rig.new(:worst)
   outer = rig.file(4, 1, :outer)
   inner = rig.file(4, 1, :inner)
-  _ = rig.scheduler.admit([outer, inner, outer, inner, outer, inner, outer])
-  expect rig.scheduler.admit([outer]) fails Busy { .. }
+  _ = rig.admit([outer, inner, outer, inner, outer, inner, outer])
+  expect rig.admit([outer]) fails Busy { .. }
 
   _ = rig.run_round()
   report = rig.run_round()
@@ -94,7 +99,7 @@ test "a full round on the slowest disk uses nearly all of its promise, and no mo
 
 test "an upload fills the leftover time, and leaves the promise alone even if it isn't used" {
   var rig = Rig.new(each(Pace.all))
-  _ = rig.scheduler.admit([rig.file(3, 200, :outer)])
+  _ = rig.admit([rig.file(3, 200, :outer)])
   rig.upload(2000)
   report = rig.run_round()
   expect report.promised == 40_180us and report.reading < report.promised
@@ -103,7 +108,7 @@ test "an upload fills the leftover time, and leaves the promise alone even if it
 
 test "an upload waits while playback has the whole round" {
   var rig = Rig.new(:typical)
-  _ = rig.scheduler.admit([rig.file(2, 700, :outer)])
+  _ = rig.admit([rig.file(2, 700, :outer)])
   rig.upload(1)
   for _ in 0..3 { expect rig.run_round().uploading == 0s }
   expect rig.run_round().uploading > 0s and rig.uploads[0].is_complete()
@@ -114,7 +119,7 @@ test "a round can end at the end of time" {
   var rig = Rig.new(each(Pace.all), round)
   rig.scheduler.rounds_done = end_of_time / round - 2
   rig.scheduler.disk.idle_until(end_of_time - 2 * round)
-  _ = rig.scheduler.admit([rig.place(Blocks { size: 9000, rate: 1000, round }, :inner)])
+  _ = rig.admit([rig.place(Blocks { size: 9000, rate: 1000, round }, :inner)])
   for _ in 0..2 { expect rig.run_round().reading > 0s }
 }
 

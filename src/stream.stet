@@ -7,6 +7,7 @@ import ./contents { block_is_contiguous, span_has_bytes, stored }
 import ./disk { Disk }
 import ./geometry { Span, sector_size }
 import ./layout { Layout }
+import ./playhead { Playhead }
 
 // A film and the tracks that were admitted with it.
 pub type Playback = distinct Int
@@ -15,15 +16,17 @@ pub type Playback = distinct Int
 // that they were asked for. The offset is the piece's place in its file.
 pub data Cue { playback: Playback, track: Size, offset: Size, is_last: Bool }
 
+type Half = first | second
+
 pub type Stream {
   pub readonly playback: Playback,
   pub readonly track: Size,
   pub readonly file: Frozen<Layout>,
   pub readonly share: Int,  // The time that each round promises it.
-  pub readonly first_round: Size,  // The round in which block 0 plays.
-  pub readonly loaded: Int,  // How many blocks have been read.
-  pub readonly next: Span,  // The block to read next, or the last one once they've all been read.
+  pub readonly playhead: Playhead,
+  pub readonly next: Span,  // The block at the playhead, or an earlier one if the file has ended.
   buffer: List<u8>,
+  half: Half,                                  // The one that was filled last.
   pub readonly contents: ProofOnly<List<u8>>,  // What its file held when it was admitted.
 }
   // The buffer is two rounds of the stream's data, each rounded up by less than a sector.
@@ -31,22 +34,24 @@ pub type Stream {
   claim (@buffer.size - 2 * sector_size) * 1_000_000 < 2 * @file.blocks.rate * @file.blocks.round
 
   claim @next.count == @file.block_sectors and any run in @file.runs { run.span.zone == @next.zone }
-  claim 0 <= @loaded <= @file.block_count and @contents.size == @file.blocks.size
-  claim @loaded == @file.block_count or @file.holds(@loaded * @file.block_sectors, @next)
-
-  // It has the last two blocks that were read.
-  claim every block in max(0, @loaded - 2)..@loaded {
-    is_buffered(@file, @contents, @buffer, block)
+  claim @contents.size == @file.blocks.size
+  claim if @playhead.block < @file.block_count {
+    @file.holds(@playhead.block * @file.block_sectors, @next)
   }
 
-spec fn is_buffered(file: Layout, contents: [u8], buffer: [u8], block: Int) -> Bool {
+  // Unless buffering is owed, it has the block that plays next.
+  claim if @playhead.is_buffered and @playhead.block < @file.block_count {
+    is_buffered(@file, @contents, @buffer, @half, @playhead.block)
+  }
+
+spec fn is_buffered(file: Layout, contents: [u8], buffer: [u8], half: Half, block: Int) -> Bool {
   opaque
 
   0 <= block < file.block_count and {
     start = file.blocks.start(block)
-    half = if block % 2 == 0 { 0 } else { buffer.size / 2 }
+    place = if half is :first { 0 } else { buffer.size / 2 }
     every offset in start..file.blocks.start(block + 1) {
-      buffer.get(half + offset - start) == contents.get(offset)
+      buffer.get(place + offset - start) == contents.get(offset)
     }
   }
 }
@@ -56,68 +61,116 @@ pub fn Stream.new(
   track: Size,
   take file: Frozen<Layout>,
   disk: Disk,
-  first_round: Size,
+  playhead: Playhead,
 ) -> Stream {
+  proved require not playhead.is_buffered
+
   claim identical(result.file, file) and result.contents == stored(file, disk.platter)
-  claim result.playback == playback and result.track == track and result.first_round == first_round
-  claim result.loaded == 0 and result.share == file.share(disk.timing)
+  claim result.playback == playback and result.track == track and result.playhead == playhead
+  claim result.share == file.share(disk.timing)
 
   contents: ProofOnly<List<u8>> = proof_only(stored(file, disk.platter))
   share = file.share(disk.timing)
-  next = file.block_span(0)
+  next = file.block_span(if playhead.block < file.block_count { playhead.block } else { 0 })
   buffer = List.filled(file.buffer_size(), u8(0))
-  Stream { playback, track, file, share, first_round, loaded: 0, next, buffer, contents }
+  Stream { playback, track, file, share, playhead, next, buffer, half: :second, contents }
 }
 
-pub fn Stream.has_unread(self) -> Bool { @loaded < @file.block_count }
+// The same stream, wherever its playhead is.
+pub spec fn Stream.is_same_as(self, other: Stream) -> Bool {
+  identical(@file, other.file)
+    and @playback == other.playback
+    and @track == other.track
+    and @contents == other.contents
+    and @share == other.share
+}
 
+// Whether its file reaches as far as the playhead.
+fn Stream.has_block(self) -> Bool { @playhead.block < @file.block_count }
+
+// Whether it's handed a block in the next round.
+pub fn Stream.is_due(self) -> Bool { @playhead.is_due() and @has_block() }
+
+pub fn Stream.has_unread(self) -> Bool { not @playhead.is_buffered and @has_block() }
+
+pub fn Stream.set_playhead(edit self, playhead: Playhead) {
+  proved require @playhead.can_become(playhead)
+
+  claim @is_same_as(old self) and @playhead == playhead
+
+  if playhead.block < @file.block_count { @next = @file.block_span(playhead.block) }
+  @playhead = playhead
+}
+
+// Does any buffering that's owed.
 pub fn Stream.load(edit self, edit disk: Disk) {
-  require @has_unread()
   proved require disk.can_transfer(@next), stored(@file, disk.platter) == @contents
 
-  // A block only counts as loaded once the disk has read it.
-  claim Disk.read.calls.size == 1 and @loaded == old @loaded + 1
-  claim before Disk.read(_, span, _) { span == old @next }
-  claim disk.has_only_read(old disk) and disk.has_passed(old disk, old @next)
-  claim if @has_unread() { @next == @file.block_span(@loaded) }
+  claim is_topped_up(old self, self)
 
-  proof block_is_contiguous(@file, @loaded)
-  proof span_has_bytes(@file, @loaded * @file.block_sectors, @next, disk.platter)
-  at = @place_of(@loaded)
-  half = @buffer.size / 2
-  disk.read(@next, edit @buffer[at..at + half])
-  prove is_buffered(@file, @contents, @buffer, @loaded)
-  @loaded += 1
-  if @loaded < @file.block_count { @next = @file.block_span(@loaded) }
+  // A block only counts as buffered once the disk has read it.
+  claim before Disk.read(_, span, _) { span == old @next }
+  claim if (old self).has_unread() {
+    Disk.read.calls.size == 1
+      and disk.has_only_read(old disk)
+      and disk.has_passed(old disk, old @next)
+  } else {
+    identical(disk, old disk)
+  }
+
+  // The block that was read before it may still be playing, and stays in the buffer.
+  claim every block: Int {
+    if is_buffered(@file, @contents, old @buffer, old @half, block) {
+      is_buffered(@file, @contents, @buffer, old @half, block)
+    }
+  }
+
+  if @has_unread() {
+    proof block_is_contiguous(@file, @playhead.block)
+    proof span_has_bytes(@file, @playhead.block * @file.block_sectors, @next, disk.platter)
+    @half = if @half is :first { :second } else { :first }
+    at = @half_start()
+    size = @buffer.size / 2
+    disk.read(@next, edit @buffer[at..at + size])
+    prove is_buffered(@file, @contents, @buffer, @half, @playhead.block)
+  }
+
+  @playhead.is_buffered = true
 }
 
-// Hands the player a block.
-pub fn Stream.play(self, block: Int, deliver: fn(Cue, [u8])) {
-  // The block has been read, and the one after next hasn't been read over it.
-  proved require 0 <= block < @loaded <= block + 2
+// The same stream in the same place, with no buffering owed.
+pub spec fn is_topped_up(before: Stream, after: Stream) -> Bool {
+  after.is_same_as(before) and after.playhead == Playhead { ..before.playhead, is_buffered: true }
+}
+
+// Hands the player the block at the playhead.
+pub fn Stream.play(self, deliver: fn(Cue, [u8])) {
+  proved require @is_due()
 
   claim hand_over.calls.size == 1
-  claim any hand_over(cue, bytes, _) returned _ { @is_block(block, cue, bytes) }
-  claim every hand_over(cue, bytes, _) returned _ { @is_block(block, cue, bytes) }
+  claim any hand_over(cue, bytes, _) returned _ { @is_block(@playhead.block, cue, bytes) }
+  claim every hand_over(cue, bytes, _) returned _ { @is_block(@playhead.block, cue, bytes) }
 
-  hand_over(@cue(block), @bytes(block), deliver)
+  hand_over(@cue(), @bytes(), deliver)
 }
 
-fn Stream.cue(self, block: Int) -> Cue {
-  proved require 0 <= block < @loaded
-
+fn Stream.cue(self) -> Cue {
+  block = @playhead.block
   offset = @file.blocks.start(block)
   Cue { playback: @playback, track: @track, offset, is_last: block + 1 == @file.block_count }
 }
 
-fn Stream.bytes(self, block: Int) -> [u8] {
-  proved require 0 <= block < @loaded <= block + 2
+fn Stream.bytes(self) -> [u8] {
+  proved require @is_due()
 
-  claim result.size == @file.blocks.start(block + 1) - @file.blocks.start(block)
-  claim appears_at(@contents, result, @file.blocks.start(block))
+  spec start = @file.blocks.start(@playhead.block)
 
+  claim result.size == @file.blocks.start(@playhead.block + 1) - start
+  claim appears_at(@contents, result, start)
+
+  block = @playhead.block
   proof block_is_contiguous(@file, block)
-  @buffer[@place_of(block)..][..@file.blocks.start(block + 1) - @file.blocks.start(block)]
+  @buffer[@half_start()..][..@file.blocks.start(block + 1) - @file.blocks.start(block)]
 }
 
 // Claims can't name a closure's calls, so every delivery goes through here.
@@ -134,9 +187,8 @@ pub spec fn Stream.is_block(self, block: Int, cue: Cue, bytes: [u8]) -> Bool {
     and appears_at(@contents, bytes, cue.offset)
 }
 
-// Where a block goes in the buffer.
-fn Stream.place_of(self, block: Int) -> Size {
-  if block % 2 == 0 { 0 } else { @buffer.size / 2 }
+fn Stream.half_start(self) -> Size {
+  if @half is :first { 0 } else { @buffer.size / 2 }
 }
 
 // A player that uses the file's rate never starves. Each block starts where the last one ended,

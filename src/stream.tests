@@ -12,15 +12,19 @@ test "a block stays in the buffer while the next one is read" {
     disk.write(file.block_span(block), List.filled(1024, u8(block + 1)))
   }
 
-  var stream = Stream.new(Playback(7), 1, Frozen.of(file), disk, 1)
+  var stream = Stream.new(Playback(7), 1, Frozen.of(file), disk, Playhead { length: 3, block: 0 })
   var played = List<u8>(), cues = List<Cue>()
   stream.load(edit disk)
   for block in 0..3 {
-    if stream.has_unread() { stream.load(edit disk) }
-    stream.play(block, (cue, bytes) => {
+    stream.play((cue, bytes) => {
       cues.push(cue)
       played.extend(bytes)
     })
+
+    playing = stream.half_start()
+    if block < 2 { stream.set_playhead(stream.playhead.advanced()) }
+    stream.load(edit disk)
+    expect stream.buffer[playing..][..1024] == List.filled(1024, u8(block + 1))
   }
 
   expect played == List.filled(600, u8(1)) + List.filled(600, u8(2)) + List.filled(100, u8(3))

@@ -1,7 +1,7 @@
 // Runs random days at a museum, on random disks, through the public calls alone. A plain model
 // that's written from the spec and the data sheet judges every answer.
 
-import playback { Busy, DiskModel, FileInfo, Pace, Playback, Settings, Volume, ZoneModel }
+import playback { Busy, Cue, DiskModel, FileInfo, Pace, Playback, Settings, Volume, ZoneModel }
 import random { Rng }
 
 const demanding_rate = 40_000
@@ -9,8 +9,14 @@ const demanding_rate = 40_000
 // `sectors` are the ones that it has on the disk, in ascending order.
 data Title { bytes: List<u8>, rate: Int, sectors: List<Int>, sent: Int = 0, is_ready: Bool = false }
 
-// A visitor's player. It starts one round after it's admitted, and uses exactly the file's rate.
-data Player { playback: Playback, track: Int, name: Text, rounds: Int = 0, received: Int = 0 }
+// A film and its tracks. Its position and its length are in microseconds.
+data Show {
+  playback: Playback,
+  names: List<Text>,
+  length: Int,
+  position: Int = 0,
+  owes_buffering: Bool = true,
+}
 
 type Museum {
   sheet: DiskModel,
@@ -18,7 +24,7 @@ type Museum {
   volume: Volume,
   used: List<Bool>,  // For each sector.
   titles: Map<Text, Title> = Map(),
-  players: List<Player> = [],
+  shows: List<Show> = [],
   had_time_to_spare: Bool = true,  // In the last round.
 
   // How often each of these has come up.
@@ -117,7 +123,13 @@ fn Museum.find_room(self, size: Int, rate: Int) -> List<Int>? {
   none
 }
 
-fn Museum.playing(self) -> List<Text> { @players.map(player => player.name) }
+fn Museum.playing(self) -> List<Text> { @shows.flat_map(show => show.names) }
+
+// The longest file's time, rounded up to whole rounds.
+fn Museum.length(self, names: [Text]) -> Int {
+  times = names.map(name => (@info(name).size * 1_000_000).ceil_div(@info(name).rate))
+  (times.max() else panic("a show has a film")).round_up(@round)
+}
 
 fn Museum.create(edit self, name: Str, edit rng: Rng) {
   rate = 1 + rng.below([30, 20_000, 200_000, 20_000_000][rng.below(7) / 2])
@@ -182,8 +194,7 @@ fn Museum.play(edit self, edit rng: Rng) {
     return
   }
 
-  show = @volume.play(names[0], tracks)
-  for track, name in names { @players.push(Player { playback: show, track, name }) }
+  @shows.push(Show { playback: @volume.play(names[0], tracks), names, length: @length(names) })
 }
 
 // Asks for a film that's ready, with a track that isn't.
@@ -197,10 +208,9 @@ fn Museum.play_too_soon(edit self, track: Str) {
 }
 
 fn Museum.stop(edit self, edit rng: Rng) {
-  if @players.is_empty() { return }
-  show = @players[rng.below(@players.size)].playback
-  expect @volume.stop(show)
-  @players.retain(player => player.playback != show)
+  if @shows.is_empty() { return }
+  show = @shows.remove(rng.below(@shows.size))
+  expect @volume.stop(show.playback)
 }
 
 // Offers each upload up to `most` more bytes.
@@ -223,37 +233,41 @@ fn Museum.offer_bytes(edit self, most: Int) {
 fn Museum.run_round(edit self, offer: Int) {
   @offer_bytes(offer)
   promised = @worst_case(@playing())
-  var cues = List<(playback.Cue, List<u8>)>()
+  var cues = List<(Cue, List<u8>)>()
   report = @volume.run_round((cue, bytes) => cues.push((cue, copy bytes)))
   expect report.promised.micros() == promised and report.reading <= report.promised
   expect report.uploading.micros() <= @round - promised
-  expect cues.size == @players.count(player => player.rounds > 0)
   @check_uploads(@round - promised - report.uploading.micros())
 
-  var still_playing = List<Player>()
-  for player in @players {
-    title = @titles.get(player.name) else panic("it's playing")
-    var next = Player { ..player, rounds: player.rounds + 1 }
-    if player.rounds > 0 {
-      (cue, bytes) = cues.first_where(((each, _)) => {
-        each.playback == player.playback and each.track == player.track
-      }) else panic("{player.name} ran dry")
+  due = @shows.flat_map(show => @blocks_due(show))
+  expect cues.size == due.size and due.all(block => cues.has(block))
+  @finished += due.count(((cue, _)) => cue.is_last)
 
-      // It has what it plays up to the end of this round, and not a byte more.
-      played = player.rounds * @round * title.rate
-      next.received = min(played.ceil_div(1_000_000), title.bytes.size)
-      expect cue.offset == player.received and bytes == title.bytes[player.received..next.received]
-      expect cue.is_last == (played >= title.bytes.size * 1_000_000)
-      if cue.is_last {
-        @finished += 1
-        continue
-      }
-    }
-
-    still_playing.push(next)
+  for edit show in @shows {
+    if not show.owes_buffering { show.position += @round }
+    show.owes_buffering = false
   }
 
-  @players = still_playing
+  @shows.retain(show => show.position < show.length)
+}
+
+// Each player uses exactly its file's rate. It gets what it plays up to the end of this round, and
+// not a byte more.
+fn Museum.blocks_due(self, show: Show) -> List<(Cue, List<u8>)> {
+  if show.owes_buffering { return [] }
+  var blocks = List<(Cue, List<u8>)>()
+  for track, name in show.names {
+    title = @titles.get(name) else panic("it's playing")
+    size = title.bytes.size
+    if show.position * title.rate >= size * 1_000_000 { continue }
+
+    offset = (show.position * title.rate).ceil_div(1_000_000)
+    played = (show.position + @round) * title.rate
+    cue = Cue { playback: show.playback, track, offset, is_last: played >= size * 1_000_000 }
+    blocks.push((cue, copy title.bytes[offset..min(played.ceil_div(1_000_000), size)]))
+  }
+
+  blocks
 }
 
 // A round only leaves bytes waiting if it hasn't the time for one more sector.
@@ -280,7 +294,7 @@ fn Museum.check_standing(self) {
   expect @titles.all((name, title) => @volume.is_ready(name) == title.is_ready)
   expect @volume.free_bytes()
     == 512 * (@used.size - @titles.map((_, each) => each.sectors.size).sum())
-  expect @players.all(player => @volume.is_playing(player.playback))
+  expect @shows.all(show => @volume.is_playing(show.playback))
   expect @volume.promised().micros() == @worst_case(@playing())
   for name, title in @titles {
     info = @info(name)
@@ -290,7 +304,7 @@ fn Museum.check_standing(self) {
 
 // The visitors go home, and the uploads finish. Then each file is played to its end.
 fn Museum.close(edit self) {
-  while not @players.is_empty() { @run_round(60_000) }
+  while not @shows.is_empty() { @run_round(60_000) }
 
   // A round with no playback writes at least a sector.
   var rounds_left = @used.count(is_used => is_used)
@@ -302,8 +316,8 @@ fn Museum.close(edit self) {
 
   for name in @titles.keys() {
     show = @volume.play(name)
-    @players.push(Player { playback: show, track: 0, name })
-    while not @players.is_empty() { @run_round(0) }
+    @shows.push(Show { playback: show, names: [name], length: @length([name]) })
+    while not @shows.is_empty() { @run_round(0) }
     expect not @volume.is_playing(show)
   }
 }

@@ -1,0 +1,39 @@
+// Where a playback has got to. It counts in blocks, each of which plays for one round.
+
+must only panic explicitly
+
+import ./geometry { Count }
+
+pub data Playhead {
+  length: Count,              // That of the playback's longest file.
+  block: Size,                // The one that plays next.
+  is_buffered: Bool = false,  // Whether a round has read that block of each file that has one.
+} where block < length
+
+// Whether its blocks are handed over in the next round.
+pub fn Playhead.is_due(self) -> Bool { @is_buffered }
+
+// Whether the next round is the playback's last.
+pub fn Playhead.is_ending(self) -> Bool { @is_due() and @block + 1 == @length }
+
+// Where it is once its block has been handed over.
+pub fn Playhead.advanced(self) -> Playhead {
+  proved require @is_due() and not @is_ending()
+
+  Playhead { ..self, block: @block + 1, is_buffered: false }
+}
+
+// Only reading a block can make it buffered.
+pub spec fn Playhead.can_become(self, next: Playhead) -> Bool {
+  not next.is_buffered or (@is_buffered and next.block == @block)
+}
+
+// A playback may only end by playing its last block.
+pub spec fn Playhead.may_end(self) -> Bool { @block == @length - 1 and @is_buffered }
+
+// A round moves it on by a block if one was due, and leaves no buffering owed.
+pub spec fn Playhead.is_a_round_after(self, before: Playhead) -> Bool {
+  @is_buffered
+    and @length == before.length
+    and @block == if before.is_buffered { before.block + 1 } else { before.block }
+}
