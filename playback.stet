@@ -13,7 +13,7 @@ import ./src/disk { Disk }
 import ./src/geometry { Geometry, Timing, sector_size }
 import ./src/layout { Layout, can_feed, has_room, most_blocks }
 import ./src/platter { Platter }
-import ./src/playhead { Playhead }
+import ./src/playhead { Playhead, block_at, is_block_at }
 import ./src/scheduler { Scheduler, are_served, have_moved_on, is_apart_from, no_time_has_passed }
 import ./src/space { Edge, FreeSpace }
 import ./src/stream { Stream, hand_over }
@@ -88,13 +88,14 @@ pub FileError is Shown {
   fn text(self) -> Text { @message }
 }
 
-pub type Refusal = not_found(Text) | still_uploading(Text) | busy(Busy)
+pub type Refusal = not_found(Text) | still_uploading(Text) | bad_position | busy(Busy)
 
 pub Refusal is Shown {
   fn text(self) -> Text {
     match self {
       :not_found(name) => "no file is named {name}"
       :still_uploading(name) => "{name} is still being uploaded"
+      :bad_position => "that position is outside the playback"
       :busy(busy) => "the disk could need {busy.needed} for a round of {busy.round}"
     }
   }
@@ -110,6 +111,12 @@ pub data FileInfo {
   runs: List<Extent>,
   share: Duration,   // What playing it adds to each round's promise.
   buffer_size: Int,  // The memory that playing it takes.
+}
+
+// Both times are whole numbers of rounds.
+pub data PlaybackStatus {
+  position: Duration,  // Where its next blocks start.
+  length: Duration,    // Its longest file's, rounded up.
 }
 
 type File {
@@ -365,12 +372,21 @@ pub fn Volume.remove(edit self, name: Str) fails FileError {
 }
 
 // Starts a film with all of its accessibility tracks, or refuses them all. The next round fills
-// their buffers, and they play from the round after that.
-pub fn Volume.play(edit self, film: Str, tracks: [Str] = []) -> Playback fails Refusal {
+// their buffers, and the one after that plays from `position`, rounded down to a whole round.
+pub fn Volume.play(edit self, film: Str, tracks: [Str] = [], position: Duration = 0s) -> Playback
+    fails Refusal {
   claim never panics except [scheduler.playbacks_have_run_out]
   claim if fails { identical(self, old self) }
   claim if succeeds {
     @is_starting(result, 0, film) and every i, name in tracks { @is_starting(result, i + 1, name) }
+  }
+
+  // It's as long as its longest file, and starts where it was asked to after a round of buffering.
+  claim if succeeds {
+    @scheduler.playhead(result) is some(head)
+      and @is_length_of(head.length, film, tracks)
+      and is_block_at(head.block, position, @scheduler.round)
+      and not head.is_buffered
   }
 
   // The running streams are left alone, and none of them is part of the new playback.
@@ -382,10 +398,14 @@ pub fn Volume.play(edit self, film: Str, tracks: [Str] = []) -> Playback fails R
       and every each in running { each.playback != result }
   }
 
-  // Files that are ready are refused only if the worst case doesn't fit in a round.
+  // Ready files are refused only for a bad position, or if the worst case doesn't fit in a round.
   claim if @is_ready(film) and every name in tracks { @is_ready(name) } {
     booked = @geometry.timing.sweep_travel() + (old @scheduler.streams).sum(each => each.share)
-    fails == (booked + @share_of(film) + tracks.sum(name => @share_of(name)) > @scheduler.round)
+    if @is_within(position, film, tracks) {
+      fails == (booked + @share_of(film) + tracks.sum(name => @share_of(name)) > @scheduler.round)
+    } else {
+      fails :bad_position
+    }
   }
 
   // A refusal gives a true reason.
@@ -394,13 +414,15 @@ pub fn Volume.play(edit self, film: Str, tracks: [Str] = []) -> Playback fails R
     (name == film or tracks.has(name)) and @files.has(name) and not @is_ready(name)
   }
 
-  claim if fails :busy(_) {
+  claim if fails :bad_position { not @is_within(position, film, tracks) }
+  claim if (fails :bad_position) or (fails :busy(_)) {
     @is_ready(film) and every name in tracks { @is_ready(name) }
   }
 
   layouts = @layouts_of(film, tracks)
-  start = Playhead { length: most_blocks(layouts), block: 0 }
-  @scheduler.admit(layouts, start) catch busy { fail :busy(busy) }
+  length = most_blocks(layouts)
+  block = block_at(position, @scheduler.round, length) else fail :bad_position
+  @scheduler.admit(layouts, Playhead { length, block }) catch busy { fail :busy(busy) }
 }
 
 fn Volume.layouts_of(self, film: Str, tracks: [Str]) -> List<Frozen<Layout>> fails Refusal {
@@ -444,13 +466,29 @@ spec fn Volume.is_starting(self, playback: Playback, track: Int, name: Str) -> B
       and each.share == @share_of(name)
       and each.playback == playback
       and each.track == track
-      and each.playhead.block == 0
       and not each.playhead.is_buffered
   }
 }
 
 spec fn Volume.share_of(self, name: Str) -> Int {
   if @files.get(name) is some(file) { file.layout.share(@geometry.timing) } else { 0 }
+}
+
+spec fn Volume.blocks_in(self, name: Str) -> Int {
+  if @files.get(name) is some(file) { file.layout.block_count } else { 0 }
+}
+
+// The longest of the files has this many blocks.
+spec fn Volume.is_length_of(self, length: Int, film: Str, tracks: [Str]) -> Bool {
+  @blocks_in(film) <= length
+    and (every name in tracks { @blocks_in(name) <= length })
+    and (@blocks_in(film) == length or any name in tracks { @blocks_in(name) == length })
+}
+
+// At least one of the files has a block for the round that the position is in.
+spec fn Volume.is_within(self, position: Duration, film: Str, tracks: [Str]) -> Bool {
+  block = position.micros() / @scheduler.round
+  position >= 0s and (block < @blocks_in(film) or any name in tracks { block < @blocks_in(name) })
 }
 
 // Stops a film and its tracks, and returns whether they were still playing.
@@ -468,6 +506,12 @@ pub fn Volume.stop(edit self, playback: Playback) -> Bool {
 // A playback ends by itself with the last block of its longest file.
 pub fn Volume.is_playing(self, playback: Playback) -> Bool {
   @scheduler.streams.any(each => each.playback == playback)
+}
+
+// How a playback stands, or none if it has ended or been stopped.
+pub fn Volume.status(self, playback: Playback) -> PlaybackStatus? {
+  head = try @scheduler.playhead(playback)
+  PlaybackStatus { position: @settings.round * head.block, length: @settings.round * head.length }
 }
 
 // How much of the next round belongs to playback. Uploads may have the rest.

@@ -2,6 +2,7 @@
 
 must only panic explicitly
 
+import ./blocks { RoundLength }
 import ./geometry { Count }
 
 pub data Playhead {
@@ -9,6 +10,20 @@ pub data Playhead {
   block: Size,                // The one that plays next.
   is_buffered: Bool = false,  // Whether a round has read that block of each file that has one.
 } where block < length
+
+// The block that plays at a position, or none if that's outside a playback of this many blocks.
+pub fn block_at(position: Duration, round: RoundLength, length: Count) -> Size? {
+  claim (result is not none) == (0 <= position.micros() < length * round)
+  claim if result is some(block) { block < length and is_block_at(block, position, round) }
+
+  block = position.micros() / round
+  if position < 0s or block >= length { none } else { block }
+}
+
+// The block starts at the position, rounded down to a whole round.
+pub spec fn is_block_at(block: Int, position: Duration, round: Int) -> Bool {
+  block * round <= position.micros() < (block + 1) * round
+}
 
 // Whether its blocks are handed over in the next round.
 pub fn Playhead.is_due(self) -> Bool { @is_buffered }

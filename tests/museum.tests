@@ -1,7 +1,9 @@
 // Runs random days at a museum, on random disks, through the public calls alone. A plain model
 // that's written from the spec and the data sheet judges every answer.
 
-import playback { Busy, Cue, DiskModel, FileInfo, Pace, Playback, Settings, Volume, ZoneModel }
+import playback {
+  Busy, Cue, DiskModel, FileInfo, Pace, Playback, PlaybackStatus, Settings, Volume, ZoneModel,
+}
 import random { Rng }
 
 const demanding_rate = 40_000
@@ -186,15 +188,29 @@ fn Museum.play(edit self, edit rng: Rng) {
   if ready.is_empty() { return }
   names = List.filled_by(1 + rng.below(6), _ => ready[rng.below(ready.size)])
   tracks = names[1..].map(name => name[..])
+  length = @length(names)
+  position = if rng.below(2) == 0 { 0 } else { @draw_position(length, edit rng) }
+  if not 0 <= position < length {
+    expect @volume.play(names[0], tracks, position * 1us) fails :bad_position
+    return
+  }
+
   needed = @worst_case(@playing() + names)
   if needed > @round {
     busy = Busy { needed: needed * 1us, round: @round * 1us }
-    expect @volume.play(names[0], tracks) fails :busy(busy)
+    expect @volume.play(names[0], tracks, position * 1us) fails :busy(busy)
     @refused += 1
     return
   }
 
-  @shows.push(Show { playback: @volume.play(names[0], tracks), names, length: @length(names) })
+  show = @volume.play(names[0], tracks, position * 1us)
+  @shows.push(Show { playback: show, names, length, position: position - position % @round })
+}
+
+// It's often within a microsecond of a round's edge, and sometimes out of range.
+fn Museum.draw_position(self, length: Int, edit rng: Rng) -> Int {
+  if rng.below(2) == 0 { return rng.below(length) }
+  rng.below(length / @round + 1) * @round + rng.below(3) - 1
 }
 
 // Asks for a film that's ready, with a track that isn't.
@@ -296,6 +312,11 @@ fn Museum.check_standing(self) {
     == 512 * (@used.size - @titles.map((_, each) => each.sectors.size).sum())
   expect @shows.all(show => @volume.is_playing(show.playback))
   expect @volume.promised().micros() == @worst_case(@playing())
+  for show in @shows {
+    expect @volume.status(show.playback)
+      == PlaybackStatus { position: show.position * 1us, length: show.length * 1us }
+  }
+
   for name, title in @titles {
     info = @info(name)
     expect (info.size, info.rate, info.is_ready) == (title.bytes.size, title.rate, title.is_ready)

@@ -1,0 +1,76 @@
+// A playback's controls, on the desktop disk with its default rounds of 500ms.
+
+import playback { Pace, Settings, Volume }
+
+// A block that was handed over.
+data Block { track: Int, offset: Int, size: Int, is_last: Bool }
+
+fn film(offset: Int) -> Block {
+  Block { track: 0, offset, size: 500_000, is_last: offset == 1_500_000 }
+}
+
+fn signing(offset: Int) -> Block {
+  Block { track: 1, offset, size: 125_000, is_last: offset == 125_000 }
+}
+
+// The film has four blocks, and the signing has two.
+fn stocked_volume(pace: Pace = :typical) -> Volume {
+  var volume = Volume.new(playback.desktop_disk(), Settings { pace })
+  store(edit volume, "film", 2_000_000, 1_000_000)
+  store(edit volume, "signing", 250_000, 250_000)
+  volume
+}
+
+fn store(edit volume: Volume, name: Str, size: Size, rate: Int) {
+  volume.create(name, size, rate)
+  expect volume.write(name, List.filled(size, u8(1))) == size
+  _ = run(edit volume, 1)
+}
+
+// Runs some rounds, and returns the blocks of each, in the order of their tracks.
+fn run(edit volume: Volume, rounds: Size) -> List<List<Block>> {
+  List.filled_by(rounds, _ => {
+    var blocks = List<Block>()
+    _ = volume.run_round((cue, bytes) => {
+      blocks.push(Block {
+        track: cue.track,
+        offset: cue.offset,
+        size: bytes.size,
+        is_last: cue.is_last,
+      })
+    })
+
+    blocks.sorted_by(block => block.track)
+  })
+}
+
+test "a playback starts at its position, rounded down to a round" {
+  var volume = stocked_volume()
+  show = volume.play("film", ["signing"], position: each(500ms, 700ms, 999_999us))
+  expect volume.status(show)?.position == 500ms and volume.status(show)?.length == 2s
+  expect run(edit volume, 3) == [[], [film(500_000), signing(125_000)], [film(1_000_000)]]
+}
+
+test "a track that has ended by the starting position is handed nothing" {
+  var volume = stocked_volume()
+  show = volume.play("film", ["signing"], position: 1999ms)
+  expect run(edit volume, 2) == [[], [film(1_500_000)]]
+  expect not volume.is_playing(show) and volume.status(show) is none
+}
+
+test "a track that's longer than its film sets the length" {
+  var volume = stocked_volume()
+  show = volume.play("signing", ["film"], position: 1500ms)
+  expect volume.status(show)?.length == 2s
+  expect run(edit volume, 2) == [[], [Block { ..film(1_500_000), track: 1 }]]
+}
+
+test "a missing or unfinished file is reported before a bad position" {
+  var volume = stocked_volume()
+  volume.create("audio", 1000, 1000)
+  position = each(2s, -1ms, -1us, (1 << 60) * 1us, -(1 << 60) * 1us)
+  expect volume.play("film", ["signing"], position) fails :bad_position
+  expect volume.play("film", ["signing", "captions"], position) fails :not_found("captions")
+  expect volume.play("film", ["audio"], position) fails :still_uploading("audio")
+  expect volume.promised() == 0s
+}
