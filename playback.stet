@@ -95,10 +95,19 @@ pub Refusal is Shown {
     match self {
       :not_found(name) => "no file is named {name}"
       :still_uploading(name) => "{name} is still being uploaded"
-      :bad_position => "that position is outside the playback"
+      :bad_position => ControlError.bad_position.message
       :busy(busy) => "the disk could need {busy.needed} for a round of {busy.round}"
     }
   }
+}
+
+pub table ControlError | message: Str {
+  ended                | "the playback has ended"
+  bad_position         | "that position is outside the playback"
+}
+
+pub ControlError is Shown {
+  fn text(self) -> Text { @message }
 }
 
 // Sectors in a row that hold part of a file. Zone 0 is the outermost.
@@ -159,7 +168,9 @@ pub unique type Volume {
 
   // Only a round uses the disk, and managing files leaves the running streams alone.
   claim every pub method except [run_round] { identical(@scheduler.disk, old @scheduler.disk) }
-  claim every pub method except [play, stop, run_round] { identical(@scheduler, old @scheduler) }
+  claim every pub method except [play, jump, stop, run_round] {
+    identical(@scheduler, old @scheduler)
+  }
 
   // A ready file stays just as it is until it's removed.
   claim every pub method except [remove] {
@@ -489,6 +500,33 @@ spec fn Volume.is_length_of(self, length: Int, film: Str, tracks: [Str]) -> Bool
 spec fn Volume.is_within(self, position: Duration, film: Str, tracks: [Str]) -> Bool {
   block = position.micros() / @scheduler.round
   position >= 0s and (block < @blocks_in(film) or any name in tracks { block < @blocks_in(name) })
+}
+
+// Moves a film and its tracks to `position`, rounded down to a whole round. The next round fills
+// their buffers, even if they were there already.
+pub fn Volume.jump(edit self, playback: Playback, position: Duration) fails ControlError {
+  claim never panics
+  claim if fails { identical(self, old self) }
+  claim (fails :ended) == not (old self).is_playing(playback)
+  claim if (old @scheduler).playhead(playback) is some(was) {
+    if 0 <= position.micros() < was.length * @scheduler.round {
+      wanted = Playhead { ..was, block: position.micros() / @scheduler.round, is_buffered: false }
+      succeeds and @has_set_playhead(old self, playback, wanted)
+    } else {
+      fails :bad_position
+    }
+  }
+
+  head = @scheduler.playhead(playback) else fail :ended
+  block = block_at(position, @scheduler.round, head.length) else fail :bad_position
+  @scheduler.set_playhead(playback, Playhead { ..head, block, is_buffered: false })
+}
+
+// A control has given the playback this playhead, and has left every file and other stream alone.
+spec fn Volume.has_set_playhead(self, before: Volume, playback: Playback, head: Playhead) -> Bool {
+  @scheduler.has_set_playhead(before.scheduler, playback, head)
+    and identical(@files, before.files)
+    and identical(@uploads, before.uploads)
 }
 
 // Stops a film and its tracks, and returns whether they were still playing.

@@ -170,6 +170,37 @@ pub fn Scheduler.playhead(self, playback: Playback) -> Playhead? {
   @streams.first_where(stream => stream.playback == playback)?.playhead
 }
 
+// Gives a film and all of its tracks a new playhead. They keep their shares, which cover any block.
+pub fn Scheduler.set_playhead(edit self, playback: Playback, head: Playhead) {
+  proved require @playhead(playback) is some(was) and was.can_become(head)
+
+  claim @has_set_playhead(old self, playback, head)
+
+  for edit stream in @streams {
+    if stream.playback == playback { stream.set_playhead(head) }
+  }
+}
+
+// Each of the playback's streams has this playhead, and nothing else has changed.
+pub spec fn Scheduler.has_set_playhead(
+  self,
+  before: Scheduler,
+  playback: Playback,
+  head: Playhead,
+) -> Bool {
+  identical(self, Scheduler { ..before, streams: @streams })
+    and @streams.size == before.streams.size
+    and every i, stream in @streams { has_playhead_set(before.streams[i], stream, playback, head) }
+}
+
+spec fn has_playhead_set(was: Stream, stream: Stream, playback: Playback, head: Playhead) -> Bool {
+  if was.playback == playback {
+    stream.is_same_as(was) and stream.playhead == head
+  } else {
+    identical(stream, was)
+  }
+}
+
 // Stops a film and its tracks, and returns whether they were playing.
 pub fn Scheduler.stop(edit self, playback: Playback) -> Bool {
   claim identical(@streams, (old @streams).filter(stream => stream.playback != playback))

@@ -74,3 +74,45 @@ test "a missing or unfinished file is reported before a bad position" {
   expect volume.play("film", ["audio"], position) fails :still_uploading("audio")
   expect volume.promised() == 0s
 }
+
+test "a finished track keeps its place, and plays again after a jump back" {
+  var volume = stocked_volume()
+  show = volume.play("film", ["signing"])
+  _ = run(edit volume, 4)
+  expect volume.promised() == 55_656us
+  expect volume.remove("signing") fails :in_use
+
+  volume.jump(show, 0s)
+  volume.jump(show, 700ms)
+  expect volume.status(show)?.position == 500ms
+  expect run(edit volume, 4)
+    == [[], [film(500_000), signing(125_000)], [film(1_000_000)], [film(1_500_000)]]
+  expect not volume.is_playing(show) and volume.promised() == 0s
+  expect volume.remove("signing") succeeds
+}
+
+test "a jump to where the playback already is costs a round, and a refused one doesn't" {
+  var volume = stocked_volume()
+  show = volume.play("film", position: 1s)
+  _ = run(edit volume, 1)
+  expect volume.jump(show, each(2s, -1us)) fails :bad_position
+  expect run(edit volume, 1) == [[film(1_000_000)]]
+  volume.jump(show, 1500ms)
+  expect run(edit volume, 2) == [[], [film(1_500_000)]]
+}
+
+test "a jump before the first round shares its buffering with the start" {
+  var volume = stocked_volume()
+  show = volume.play("film")
+  volume.jump(show, 1s)
+  expect run(edit volume, 2) == [[], [film(1_000_000)]]
+}
+
+test "a playback that has ended or been stopped refuses every control" {
+  var volume = stocked_volume()
+  show = volume.play("film", ["signing"], position: 1999ms)
+  if each(true, false) { expect volume.stop(show) } else { _ = run(edit volume, 2) }
+
+  expect volume.jump(show, each(0s, 2s)) fails :ended
+  expect volume.status(show) is none and run(edit volume, 2) == [[], []]
+}

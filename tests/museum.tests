@@ -27,6 +27,7 @@ type Museum {
   used: List<Bool>,  // For each sector.
   titles: Map<Text, Title> = Map(),
   shows: List<Show> = [],
+  ended: List<Playback> = [],
   had_time_to_spare: Bool = true,  // In the last round.
 
   // How often each of these has come up.
@@ -227,6 +228,28 @@ fn Museum.stop(edit self, edit rng: Rng) {
   if @shows.is_empty() { return }
   show = @shows.remove(rng.below(@shows.size))
   expect @volume.stop(show.playback)
+  @ended.push(show.playback)
+}
+
+// A visitor presses a button.
+fn Museum.control(edit self, edit rng: Rng) {
+  if @shows.is_empty() { return }
+  at = rng.below(@shows.size)
+  position = @draw_position(@shows[at].length, edit rng)
+  edit show = @shows[at]
+  if 0 <= position < show.length {
+    @volume.jump(show.playback, position * 1us)
+    show.position = position - position % @round
+    show.owes_buffering = true
+  } else {
+    expect @volume.jump(show.playback, position * 1us) fails :bad_position
+  }
+}
+
+fn Museum.control_too_late(edit self, edit rng: Rng) {
+  show = rng.choice(@ended) else return
+  expect @volume.status(show) is none and not @volume.is_playing(show)
+  expect @volume.jump(show, rng.below(2) * -1us) fails :ended
 }
 
 // Offers each upload up to `most` more bytes.
@@ -262,6 +285,10 @@ fn Museum.run_round(edit self, offer: Int) {
   for edit show in @shows {
     if not show.owes_buffering { show.position += @round }
     show.owes_buffering = false
+  }
+
+  for show in @shows {
+    if show.position == show.length { @ended.push(show.playback) }
   }
 
   @shows.retain(show => show.position < show.length)
@@ -358,6 +385,10 @@ fn run_day(seed: u64, pace: Pace, steps: Int) -> Museum {
     }
 
     museum.check_standing()
+    while rng.below(3) == 0 {
+      if rng.below(8) == 0 { museum.control_too_late(edit rng) } else { museum.control(edit rng) }
+      museum.check_standing()
+    }
   }
 
   museum.close()
