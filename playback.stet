@@ -126,6 +126,7 @@ pub data FileInfo {
 pub data PlaybackStatus {
   position: Duration,  // Where its next blocks start.
   length: Duration,    // Its longest file's, rounded up.
+  is_paused: Bool,
 }
 
 type File {
@@ -168,7 +169,7 @@ pub unique type Volume {
 
   // Only a round uses the disk, and managing files leaves the running streams alone.
   claim every pub method except [run_round] { identical(@scheduler.disk, old @scheduler.disk) }
-  claim every pub method except [play, jump, stop, run_round] {
+  claim every pub method except [play, pause, resume, jump, stop, run_round] {
     identical(@scheduler, old @scheduler)
   }
 
@@ -398,6 +399,7 @@ pub fn Volume.play(edit self, film: Str, tracks: [Str] = [], position: Duration 
       and @is_length_of(head.length, film, tracks)
       and is_block_at(head.block, position, @scheduler.round)
       and not head.is_buffered
+      and not head.is_paused
   }
 
   // The running streams are left alone, and none of them is part of the new playback.
@@ -502,8 +504,35 @@ spec fn Volume.is_within(self, position: Duration, film: Str, tracks: [Str]) -> 
   position >= 0s and (block < @blocks_in(film) or any name in tracks { block < @blocks_in(name) })
 }
 
+// Holds a film and its tracks where they are, from the next round on. They keep their share of each
+// round, and use it for any buffering that they owe.
+pub fn Volume.pause(edit self, playback: Playback) fails ControlError {
+  claim never panics
+  claim if (old @scheduler).playhead(playback) is some(was) {
+    succeeds and @has_set_playhead(old self, playback, Playhead { ..was, is_paused: true })
+  } else {
+    (fails :ended) and identical(self, old self)
+  }
+
+  head = @scheduler.playhead(playback) else fail :ended
+  @scheduler.set_playhead(playback, Playhead { ..head, is_paused: true })
+}
+
+// Carries on in the very next round, unless buffering is still owed.
+pub fn Volume.resume(edit self, playback: Playback) fails ControlError {
+  claim never panics
+  claim if (old @scheduler).playhead(playback) is some(was) {
+    succeeds and @has_set_playhead(old self, playback, Playhead { ..was, is_paused: false })
+  } else {
+    (fails :ended) and identical(self, old self)
+  }
+
+  head = @scheduler.playhead(playback) else fail :ended
+  @scheduler.set_playhead(playback, Playhead { ..head, is_paused: false })
+}
+
 // Moves a film and its tracks to `position`, rounded down to a whole round. The next round fills
-// their buffers, even if they were there already.
+// their buffers, even if they were there already. A paused playback stays paused.
 pub fn Volume.jump(edit self, playback: Playback, position: Duration) fails ControlError {
   claim never panics
   claim if fails { identical(self, old self) }
@@ -541,7 +570,7 @@ pub fn Volume.stop(edit self, playback: Playback) -> Bool {
   @scheduler.stop(playback)
 }
 
-// A playback ends by itself with the last block of its longest file.
+// A playback ends by itself with the last block of its longest file. A paused one is still playing.
 pub fn Volume.is_playing(self, playback: Playback) -> Bool {
   @scheduler.streams.any(each => each.playback == playback)
 }
@@ -549,7 +578,11 @@ pub fn Volume.is_playing(self, playback: Playback) -> Bool {
 // How a playback stands, or none if it has ended or been stopped.
 pub fn Volume.status(self, playback: Playback) -> PlaybackStatus? {
   head = try @scheduler.playhead(playback)
-  PlaybackStatus { position: @settings.round * head.block, length: @settings.round * head.length }
+  PlaybackStatus {
+    position: @settings.round * head.block,
+    length: @settings.round * head.length,
+    is_paused: head.is_paused,
+  }
 }
 
 // How much of the next round belongs to playback. Uploads may have the rest.

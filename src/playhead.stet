@@ -9,6 +9,7 @@ pub data Playhead {
   length: Count,              // That of the playback's longest file.
   block: Size,                // The one that plays next.
   is_buffered: Bool = false,  // Whether a round has read that block of each file that has one.
+  is_paused: Bool = false,
 } where block < length
 
 // The block that plays at a position, or none if that's outside a playback of this many blocks.
@@ -26,7 +27,7 @@ pub spec fn is_block_at(block: Int, position: Duration, round: Int) -> Bool {
 }
 
 // Whether its blocks are handed over in the next round.
-pub fn Playhead.is_due(self) -> Bool { @is_buffered }
+pub fn Playhead.is_due(self) -> Bool { @is_buffered and not @is_paused }
 
 // Whether the next round is the playback's last.
 pub fn Playhead.is_ending(self) -> Bool { @is_due() and @block + 1 == @length }
@@ -44,11 +45,15 @@ pub spec fn Playhead.can_become(self, next: Playhead) -> Bool {
 }
 
 // A playback may only end by playing its last block.
-pub spec fn Playhead.may_end(self) -> Bool { @block == @length - 1 and @is_buffered }
+pub spec fn Playhead.may_end(self) -> Bool {
+  @block == @length - 1 and @is_buffered and not @is_paused
+}
 
 // A round moves it on by a block if one was due, and leaves no buffering owed.
 pub spec fn Playhead.is_a_round_after(self, before: Playhead) -> Bool {
   @is_buffered
     and @length == before.length
-    and @block == if before.is_buffered { before.block + 1 } else { before.block }
+    and @is_paused == before.is_paused
+    and @block
+      == if before.is_buffered and not before.is_paused { before.block + 1 } else { before.block }
 }

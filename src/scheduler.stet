@@ -392,7 +392,9 @@ pub spec fn are_served(streams: [Stream]) -> Bool {
 
 // These are the only reasons for which a stream may be handed nothing.
 spec fn is_owed_a_block(stream: Stream) -> Bool {
-  stream.playhead.is_buffered and stream.playhead.block < stream.file.block_count
+  stream.playhead.is_buffered
+    and not stream.playhead.is_paused
+    and stream.playhead.block < stream.file.block_count
 }
 
 // Nothing has moved the disk's clock on.

@@ -108,11 +108,61 @@ test "a jump before the first round shares its buffering with the start" {
   expect run(edit volume, 2) == [[], [film(1_000_000)]]
 }
 
+test "a paused playback stands still and keeps its share, and then carries straight on" {
+  var volume = stocked_volume()
+  show = volume.play("film", ["signing"])
+  _ = run(edit volume, 2)
+  volume.pause(show)
+  for _ in 3..=5 {
+    expect volume.run_round((_, _) => panic("it's paused")).promised == 55_656us
+    expect volume.status(show)?.position == 500ms and volume.is_playing(show)
+  }
+
+  expect volume.remove("film") fails :in_use
+  volume.pause(show)
+  volume.resume(show)
+  expect run(edit volume, 1) == [[film(500_000), signing(125_000)]]
+  volume.resume(show)
+  expect run(edit volume, 1) == [[film(1_000_000)]]
+}
+
+test "a film can be cued up while it's paused" {
+  var volume = stocked_volume()
+  show = volume.play("film")
+  _ = run(edit volume, 2)
+  volume.pause(show)
+  volume.jump(show, 1s)
+  expect run(edit volume, 1) == [[]] and volume.status(show)?.is_paused == true
+
+  volume.resume(show)
+  expect volume.jump(show, 2s) fails :bad_position
+  expect run(edit volume, 1) == [[film(1_000_000)]]
+}
+
+test "resuming doesn't skip buffering that's still owed" {
+  var volume = stocked_volume()
+  show = volume.play("film")
+  volume.pause(show)
+  volume.resume(show)
+  expect run(edit volume, 2) == [[], [film(0)]]
+}
+
+test "a paused playback reads only what it owes, and can be stopped" {
+  var volume = stocked_volume()
+  show = volume.play("film", position: 1500ms)
+  volume.pause(show)
+  reports = List.filled_by(3, _ => volume.run_round((_, _) => panic("it's paused")))
+  expect reports.map(report => report.reading > 0s) == [true, false, false]
+  expect volume.stop(show) and volume.promised() == 0s
+}
+
 test "a playback that has ended or been stopped refuses every control" {
   var volume = stocked_volume()
   show = volume.play("film", ["signing"], position: 1999ms)
   if each(true, false) { expect volume.stop(show) } else { _ = run(edit volume, 2) }
 
+  expect volume.pause(show) fails :ended
+  expect volume.resume(show) fails :ended
   expect volume.jump(show, each(0s, 2s)) fails :ended
   expect volume.status(show) is none and run(edit volume, 2) == [[], []]
 }

@@ -18,6 +18,7 @@ data Show {
   length: Int,
   position: Int = 0,
   owes_buffering: Bool = true,
+  is_paused: Bool = false,
 }
 
 type Museum {
@@ -237,18 +238,30 @@ fn Museum.control(edit self, edit rng: Rng) {
   at = rng.below(@shows.size)
   position = @draw_position(@shows[at].length, edit rng)
   edit show = @shows[at]
-  if 0 <= position < show.length {
-    @volume.jump(show.playback, position * 1us)
-    show.position = position - position % @round
-    show.owes_buffering = true
-  } else {
-    expect @volume.jump(show.playback, position * 1us) fails :bad_position
+  match rng.below(5) {
+    0 => {
+      @volume.pause(show.playback)
+      show.is_paused = true
+    }
+    1 | 2 => {
+      @volume.resume(show.playback)
+      show.is_paused = false
+    }
+    else => if 0 <= position < show.length {
+      @volume.jump(show.playback, position * 1us)
+      show.position = position - position % @round
+      show.owes_buffering = true
+    } else {
+      expect @volume.jump(show.playback, position * 1us) fails :bad_position
+    }
   }
 }
 
 fn Museum.control_too_late(edit self, edit rng: Rng) {
   show = rng.choice(@ended) else return
   expect @volume.status(show) is none and not @volume.is_playing(show)
+  expect @volume.pause(show) fails :ended
+  expect @volume.resume(show) fails :ended
   expect @volume.jump(show, rng.below(2) * -1us) fails :ended
 }
 
@@ -283,7 +296,7 @@ fn Museum.run_round(edit self, offer: Int) {
   @finished += due.count(((cue, _)) => cue.is_last)
 
   for edit show in @shows {
-    if not show.owes_buffering { show.position += @round }
+    if not show.owes_buffering and not show.is_paused { show.position += @round }
     show.owes_buffering = false
   }
 
@@ -297,7 +310,7 @@ fn Museum.run_round(edit self, offer: Int) {
 // Each player uses exactly its file's rate. It gets what it plays up to the end of this round, and
 // not a byte more.
 fn Museum.blocks_due(self, show: Show) -> List<(Cue, List<u8>)> {
-  if show.owes_buffering { return [] }
+  if show.owes_buffering or show.is_paused { return [] }
   var blocks = List<(Cue, List<u8>)>()
   for track, name in show.names {
     title = @titles.get(name) else panic("it's playing")
@@ -340,8 +353,11 @@ fn Museum.check_standing(self) {
   expect @shows.all(show => @volume.is_playing(show.playback))
   expect @volume.promised().micros() == @worst_case(@playing())
   for show in @shows {
-    expect @volume.status(show.playback)
-      == PlaybackStatus { position: show.position * 1us, length: show.length * 1us }
+    expect @volume.status(show.playback) == PlaybackStatus {
+      position: show.position * 1us,
+      length: show.length * 1us,
+      is_paused: show.is_paused,
+    }
   }
 
   for name, title in @titles {
@@ -352,6 +368,11 @@ fn Museum.check_standing(self) {
 
 // The visitors go home, and the uploads finish. Then each file is played to its end.
 fn Museum.close(edit self) {
+  for edit show in @shows {
+    @volume.resume(show.playback)
+    show.is_paused = false
+  }
+
   while not @shows.is_empty() { @run_round(60_000) }
 
   // A round with no playback writes at least a sector.
