@@ -127,6 +127,7 @@ pub data PlaybackStatus {
   position: Duration,  // Where its next blocks start.
   length: Duration,    // Its longest file's, rounded up.
   is_paused: Bool,
+  is_looping: Bool,
 }
 
 type File {
@@ -169,7 +170,7 @@ pub unique type Volume {
 
   // Only a round uses the disk, and managing files leaves the running streams alone.
   claim every pub method except [run_round] { identical(@scheduler.disk, old @scheduler.disk) }
-  claim every pub method except [play, pause, resume, jump, stop, run_round] {
+  claim every pub method except [play, pause, resume, jump, set_looping, stop, run_round] {
     identical(@scheduler, old @scheduler)
   }
 
@@ -385,8 +386,13 @@ pub fn Volume.remove(edit self, name: Str) fails FileError {
 
 // Starts a film with all of its accessibility tracks, or refuses them all. The next round fills
 // their buffers, and the one after that plays from `position`, rounded down to a whole round.
-pub fn Volume.play(edit self, film: Str, tracks: [Str] = [], position: Duration = 0s) -> Playback
-    fails Refusal {
+pub fn Volume.play(
+  edit self,
+  film: Str,
+  tracks: [Str] = [],
+  position: Duration = 0s,
+  is_looping: Bool = false,
+) -> Playback fails Refusal {
   claim never panics except [scheduler.playbacks_have_run_out]
   claim if fails { identical(self, old self) }
   claim if succeeds {
@@ -400,6 +406,7 @@ pub fn Volume.play(edit self, film: Str, tracks: [Str] = [], position: Duration 
       and is_block_at(head.block, position, @scheduler.round)
       and not head.is_buffered
       and not head.is_paused
+      and head.is_looping == is_looping
   }
 
   // The running streams are left alone, and none of them is part of the new playback.
@@ -435,7 +442,7 @@ pub fn Volume.play(edit self, film: Str, tracks: [Str] = [], position: Duration 
   layouts = @layouts_of(film, tracks)
   length = most_blocks(layouts)
   block = block_at(position, @scheduler.round, length) else fail :bad_position
-  @scheduler.admit(layouts, Playhead { length, block }) catch busy { fail :busy(busy) }
+  @scheduler.admit(layouts, Playhead { length, block, is_looping }) catch busy { fail :busy(busy) }
 }
 
 fn Volume.layouts_of(self, film: Str, tracks: [Str]) -> List<Frozen<Layout>> fails Refusal {
@@ -551,6 +558,21 @@ pub fn Volume.jump(edit self, playback: Playback, position: Duration) fails Cont
   @scheduler.set_playhead(playback, Playhead { ..head, block, is_buffered: false })
 }
 
+// While it's on, every file starts again in the round after the longest one's last block. A lap is
+// a whole number of rounds, so a short last block still takes a round. While it's off, the playback
+// ends when it next reaches its end.
+pub fn Volume.set_looping(edit self, playback: Playback, is_looping: Bool) fails ControlError {
+  claim never panics
+  claim if (old @scheduler).playhead(playback) is some(was) {
+    succeeds and @has_set_playhead(old self, playback, Playhead { ..was, is_looping })
+  } else {
+    (fails :ended) and identical(self, old self)
+  }
+
+  head = @scheduler.playhead(playback) else fail :ended
+  @scheduler.set_playhead(playback, Playhead { ..head, is_looping })
+}
+
 // A control has given the playback this playhead, and has left every file and other stream alone.
 spec fn Volume.has_set_playhead(self, before: Volume, playback: Playback, head: Playhead) -> Bool {
   @scheduler.has_set_playhead(before.scheduler, playback, head)
@@ -570,7 +592,8 @@ pub fn Volume.stop(edit self, playback: Playback) -> Bool {
   @scheduler.stop(playback)
 }
 
-// A playback ends by itself with the last block of its longest file. A paused one is still playing.
+// Unless it loops, a playback ends by itself with the last block of its longest file. A paused one
+// is still playing.
 pub fn Volume.is_playing(self, playback: Playback) -> Bool {
   @scheduler.streams.any(each => each.playback == playback)
 }
@@ -582,6 +605,7 @@ pub fn Volume.status(self, playback: Playback) -> PlaybackStatus? {
     position: @settings.round * head.block,
     length: @settings.round * head.length,
     is_paused: head.is_paused,
+    is_looping: head.is_looping,
   }
 }
 

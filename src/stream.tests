@@ -3,7 +3,7 @@ import ./geometry { Geometry }
 import ./samples { small_disk }
 import ./space { FreeSpace }
 
-test "a block stays in the buffer while the next one is read" {
+test "a block stays in the buffer while the next one is read, even between laps" {
   geometry = Geometry.new(small_disk())
   var disk = Disk.new(geometry.timing, :typical), space = FreeSpace.new(geometry.zones)
   blocks = Blocks { size: 1300, rate: 6000, round: 100_000 }
@@ -12,7 +12,12 @@ test "a block stays in the buffer while the next one is read" {
     disk.write(file.block_span(block), List.filled(1024, u8(block + 1)))
   }
 
-  var stream = Stream.new(Playback(7), 1, Frozen.of(file), disk, Playhead { length: 3, block: 0 })
+  var stream = Stream.new(Playback(7), 1, Frozen.of(file), disk, Playhead {
+    length: 3,
+    block: 0,
+    is_looping: true,
+  })
+
   var played = List<u8>(), cues = List<Cue>()
   stream.load(edit disk)
   for block in 0..3 {
@@ -22,7 +27,7 @@ test "a block stays in the buffer while the next one is read" {
     })
 
     playing = stream.half_start()
-    if block < 2 { stream.set_playhead(stream.playhead.advanced()) }
+    stream.set_playhead(stream.playhead.advanced())
     stream.load(edit disk)
     expect stream.buffer[playing..][..1024] == List.filled(1024, u8(block + 1))
   }

@@ -1,6 +1,6 @@
 // A playback's controls, on the desktop disk with its default rounds of 500ms.
 
-import playback { Pace, Settings, Volume }
+import playback { Busy, Pace, Playback, Settings, Volume }
 
 // A block that was handed over.
 data Block { track: Int, offset: Int, size: Int, is_last: Bool }
@@ -156,6 +156,83 @@ test "a paused playback reads only what it owes, and can be stopped" {
   expect volume.stop(show) and volume.promised() == 0s
 }
 
+fn lap() -> List<List<Block>> {
+  [[film(0), signing(0)], [film(500_000), signing(125_000)], [film(1_000_000)], [film(1_500_000)]]
+}
+
+test "a looping film and its track start again with no gap" {
+  var volume = stocked_volume()
+  show = volume.play("film", ["signing"], is_looping: true)
+  expect volume.status(show)?.length == 2s and volume.status(show)?.is_looping == true
+  expect run(edit volume, 1) == [[]]
+  for _ in 0..2 {
+    expect run(edit volume, 4) == lap()
+    expect volume.status(show)?.position == 0s
+  }
+}
+
+test "with looping switched off, a playback ends when it next reaches its end" {
+  (switched_after, last_round) = each((4, 5), (5, 9))
+  var volume = stocked_volume()
+  show = volume.play("film", ["signing"], is_looping: true)
+  _ = run(edit volume, switched_after)
+  volume.set_looping(show, false)
+  rounds = last_round - switched_after
+  expect run(edit volume, rounds) == lap().last_items(rounds)
+  expect not volume.is_playing(show)
+}
+
+test "looping can be switched on just before the last round" {
+  var volume = stocked_volume()
+  show = volume.play("film")
+  volume.pause(show)
+  volume.resume(show)
+  _ = run(edit volume, 4)
+  volume.set_looping(show, true)
+  expect run(edit volume, 2) == [[film(1_500_000)], [film(0)]]
+}
+
+test "a clip that's shorter than a round is handed over once a lap" {
+  var volume = stocked_volume()
+  store(edit volume, "clip", 100, 1000)
+  clip = Block { track: 0, offset: 0, size: 100, is_last: true }
+  alone = volume.play("clip", is_looping: true)
+  expect volume.status(alone)?.length == 500ms
+  expect run(edit volume, 5) == [[], [clip], [clip], [clip], [clip]]
+  expect volume.stop(alone)
+
+  signed = volume.play("clip", ["signing"], is_looping: true)
+  expect volume.status(signed)?.length == 1s and run(edit volume, 1) == [[]]
+  for _ in 0..3 {
+    expect run(edit volume, 2) == [[clip, signing(0)], [signing(125_000)]]
+  }
+}
+
+test "on a full disk, playbacks keep their places through laps, pauses and jumps" {
+  var volume = stocked_volume(:worst)
+  shows = List.filled_by(32, _ => volume.play("film", is_looping: true))
+  busy = Busy { needed: 513_991us, round: 500ms }
+  _ = run(edit volume, 1)
+  for _ in 2..=100 {
+    var served = List<Playback>()
+    _ = volume.run_round((cue, _) => served.push(cue.playback))
+    expect served.size == 32 and shows.all(show => served.has(show))
+    expect volume.play("film") fails :busy(busy)
+  }
+
+  for show in shows { volume.pause(show) }
+  expect run(edit volume, 1) == [[]]
+  expect volume.play("film") fails :busy(busy)
+  expect volume.play("film", position: 2s) fails :bad_position
+
+  for show in shows {
+    volume.jump(show, 1s)
+    volume.resume(show)
+  }
+
+  expect run(edit volume, 2) == [[], List.filled(32, film(1_000_000))]
+}
+
 test "a playback that has ended or been stopped refuses every control" {
   var volume = stocked_volume()
   show = volume.play("film", ["signing"], position: 1999ms)
@@ -163,6 +240,7 @@ test "a playback that has ended or been stopped refuses every control" {
 
   expect volume.pause(show) fails :ended
   expect volume.resume(show) fails :ended
+  expect volume.set_looping(show, true) fails :ended
   expect volume.jump(show, each(0s, 2s)) fails :ended
   expect volume.status(show) is none and run(edit volume, 2) == [[], []]
 }

@@ -19,6 +19,7 @@ data Show {
   position: Int = 0,
   owes_buffering: Bool = true,
   is_paused: Bool = false,
+  is_looping: Bool = false,
 }
 
 type Museum {
@@ -33,6 +34,7 @@ type Museum {
 
   // How often each of these has come up.
   finished: Int = 0,
+  laps: Int = 0,
   refused: Int = 0,
   too_fast: Int = 0,
   no_space: Int = 0,
@@ -205,8 +207,15 @@ fn Museum.play(edit self, edit rng: Rng) {
     return
   }
 
-  show = @volume.play(names[0], tracks, position * 1us)
-  @shows.push(Show { playback: show, names, length, position: position - position % @round })
+  is_looping = rng.below(3) == 0
+  show = @volume.play(names[0], tracks, position * 1us, is_looping)
+  @shows.push(Show {
+    playback: show,
+    names,
+    length,
+    position: position - position % @round,
+    is_looping,
+  })
 }
 
 // It's often within a microsecond of a round's edge, and sometimes out of range.
@@ -238,7 +247,7 @@ fn Museum.control(edit self, edit rng: Rng) {
   at = rng.below(@shows.size)
   position = @draw_position(@shows[at].length, edit rng)
   edit show = @shows[at]
-  match rng.below(5) {
+  match rng.below(6) {
     0 => {
       @volume.pause(show.playback)
       show.is_paused = true
@@ -246,6 +255,10 @@ fn Museum.control(edit self, edit rng: Rng) {
     1 | 2 => {
       @volume.resume(show.playback)
       show.is_paused = false
+    }
+    3 => {
+      show.is_looping = rng.below(2) == 0
+      @volume.set_looping(show.playback, show.is_looping)
     }
     else => if 0 <= position < show.length {
       @volume.jump(show.playback, position * 1us)
@@ -262,6 +275,7 @@ fn Museum.control_too_late(edit self, edit rng: Rng) {
   expect @volume.status(show) is none and not @volume.is_playing(show)
   expect @volume.pause(show) fails :ended
   expect @volume.resume(show) fails :ended
+  expect @volume.set_looping(show, true) fails :ended
   expect @volume.jump(show, rng.below(2) * -1us) fails :ended
 }
 
@@ -298,10 +312,13 @@ fn Museum.run_round(edit self, offer: Int) {
   for edit show in @shows {
     if not show.owes_buffering and not show.is_paused { show.position += @round }
     show.owes_buffering = false
-  }
-
-  for show in @shows {
-    if show.position == show.length { @ended.push(show.playback) }
+    if show.position < show.length { continue }
+    if show.is_looping {
+      show.position = 0
+      @laps += 1
+    } else {
+      @ended.push(show.playback)
+    }
   }
 
   @shows.retain(show => show.position < show.length)
@@ -357,6 +374,7 @@ fn Museum.check_standing(self) {
       position: show.position * 1us,
       length: show.length * 1us,
       is_paused: show.is_paused,
+      is_looping: show.is_looping,
     }
   }
 
@@ -371,6 +389,8 @@ fn Museum.close(edit self) {
   for edit show in @shows {
     @volume.resume(show.playback)
     show.is_paused = false
+    @volume.set_looping(show.playback, false)
+    show.is_looping = false
   }
 
   while not @shows.is_empty() { @run_round(60_000) }
@@ -420,9 +440,9 @@ test "every rule holds through a random day" (seed: u64, pace: Pace) {
   _ = run_day(seed, pace, 150)
 }
 
-test "a long day has plenty of refusals, and of streams that play to the end" {
+test "a long day has plenty of refusals, of laps, and of streams that play to the end" {
   museum = run_day(each(1, 2, 3), each(Pace.all), 1500)
-  expect museum.refused > 20 and museum.finished > 20
+  expect museum.refused > 20 and museum.finished > 20 and museum.laps > 20
 }
 
 // Some of the disks are fast enough for every file, so this counts over several.
