@@ -1,6 +1,6 @@
-// A morning at the museum. Galleries start a film until the disk is fully booked, while the staff
-// upload another.
-import playback { Playback, RoundReport, Volume }
+// A morning at the museum. One gallery loops a film while a visitor uses a kiosk. Then galleries
+// start the film until the disk is fully booked, while the staff upload another.
+import playback { Cue, Playback, PlaybackStatus, RoundReport, Volume }
 
 const seconds = 6
 const film = "whales.film"
@@ -32,12 +32,57 @@ fn bar(report: RoundReport) -> Text {
   "|{drawn.pad_end(50)}|"
 }
 
-fn main() {
-  var volume = Volume.new(playback.desktop_disk())
-  store(edit volume, film, 3_000_000)
-  store(edit volume, tracks[0], 250_000)
-  store(edit volume, tracks[1], 16_000)
+// What a playback's screen shows in a round, from its status before it and the cues in it.
+fn screen(status: PlaybackStatus?, cues: [Cue]) -> Text {
+  some(now) = status else return "ended"
+  action = if not cues.is_empty() { "plays" } else if now.is_paused { "paused" } else { "buffers" }
+  "{action} at {now.position}"
+}
 
+fn loop_beside_a_kiosk(edit volume: Volume) {
+  gallery = volume.play(film, [tracks[0]], position: 4s, is_looping: true)
+  kiosk = volume.play(film, [tracks[0], tracks[1]])
+  Console.print("\nlooping gallery   kiosk             before the round")
+
+  var round = 0
+  while volume.is_playing(gallery) or volume.is_playing(kiosk) {
+    round += 1
+    news = match round {
+      4 => {
+        volume.pause(kiosk)
+        "the visitor pauses"
+      }
+      6 => {
+        volume.resume(kiosk)
+        "the visitor resumes"
+      }
+      8 => {
+        volume.jump(kiosk, 4.5s)
+        "the visitor skips ahead"
+      }
+      11 => {
+        volume.jump(kiosk, 4s)
+        "the visitor goes back"
+      }
+      14 => {
+        volume.set_looping(gallery, false)
+        "the staff switch the gallery's loop off"
+      }
+      else => ""
+    }
+
+    before = [gallery, kiosk].map(show => (show, volume.status(show)))
+    var cues = List<Cue>()
+    _ = volume.run_round((cue, _) => cues.push(cue))
+    screens = before.map(((show, status)) => {
+      screen(status, cues.filter(cue => cue.playback == show)).pad_end(18)
+    })
+
+    Console.print("{screens.join("")}{news}".trim_end())
+  }
+}
+
+fn fill_the_galleries(edit volume: Volume) {
   upload = List.filled(120_000_000, u8(2))
   volume.create("comets.film", upload.size, 3_000_000)
   Console.print("\n# reading   - promised but not needed   u uploading")
@@ -62,4 +107,14 @@ fn main() {
 
   Console.print("\n{shows.size} galleries played {played.with_commas()} bytes.")
   if volume.is_ready("comets.film") { Console.print("comets.film was uploaded meanwhile.") }
+}
+
+fn main() {
+  var volume = Volume.new(playback.desktop_disk())
+  store(edit volume, film, 3_000_000)
+  store(edit volume, tracks[0], 250_000)
+  store(edit volume, tracks[1], 16_000)
+
+  loop_beside_a_kiosk(edit volume)
+  fill_the_galleries(edit volume)
 }
