@@ -441,6 +441,7 @@ pub fn Volume.play(
 
   layouts = @layouts_of(film, tracks)
   length = most_blocks(layouts)
+  prove @is_length_of(length, film, tracks)
   block = block_at(position, @scheduler.round, length) else fail :bad_position
   @scheduler.admit(layouts, Playhead { length, block, is_looping }) catch busy { fail :busy(busy) }
 }
@@ -448,6 +449,7 @@ pub fn Volume.play(
 fn Volume.layouts_of(self, film: Str, tracks: [Str]) -> List<Frozen<Layout>> fails Refusal {
   claim succeeds == (@is_ready(film) and every name in tracks { @is_ready(name) })
   claim if succeeds { @are_layouts_of(result, film, tracks) }
+  claim if fails :not_found(name) { (name == film or tracks.has(name)) and not @files.has(name) }
 
   var layouts: List<Frozen<Layout>> = [@playable(film)]
   for i, name in tracks {
@@ -663,7 +665,10 @@ pub fn Volume.run_round(edit self, deliver: fn(Cue, [u8])) -> RoundReport {
     if file.is_ready { is_apart_from(file.layout, @uploads) }
   }
 
-  prove every each in @scheduler.streams { plays_an_upload(each, @files) }
+  prove every each in @scheduler.streams { plays_an_upload(each, @files) } by {
+    ready_plays_an_upload(each, @files, @scheduler.disk.platter)
+  }
+
   report = @scheduler.run_round(edit @uploads, deliver)
   prove every each in @scheduler.streams { has_ready(@files, each.file) }
   prove are_stored(@files, @scheduler.disk.platter)
@@ -741,6 +746,13 @@ proof fn stays_ready(before: Map<Text, File>, after: Map<Text, File>, name: Str,
   }
 
   claim has_ready(after, wanted)
+}
+
+proof fn ready_plays_an_upload(playing: Stream, files: Map<Text, File>, platter: Platter) {
+  require has_ready(files, playing.file), are_stored(files, platter)
+  require stored(playing.file, platter) == playing.contents
+
+  claim plays_an_upload(playing, files)
 }
 
 proof fn marked_are_stored(

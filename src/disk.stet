@@ -94,6 +94,8 @@ pub fn Disk.can_transfer(self, span: Span) -> Bool {
 pub fn Disk.idle_until(edit self, time: Time) {
   proved require @clock <= time
 
+  claim @clock == time
+
   @clock = time
 }
 

@@ -100,7 +100,8 @@ pub fn Scheduler.admit(edit self, files: [Frozen<Layout>], start: Playhead) -> P
   proved require every file in files { file.blocks.round == @round and file.suits(@disk.timing) }
 
   // It's refused only if the worst case doesn't fit, and a refusal changes nothing.
-  claim fails == (old @round_with(files) > @round)
+  spec booked = (old @disk).timing.sweep_travel() + (old @streams).sum(stream => stream.share)
+  claim fails == (booked + files.sum(file => file.share(@disk.timing)) > @round)
   claim if fails { identical(self, old self) }
 
   // Otherwise the running streams are left alone, and each file gets one that starts with the rest.
@@ -176,8 +177,14 @@ pub fn Scheduler.set_playhead(edit self, playback: Playback, head: Playhead) {
 
   claim @has_set_playhead(old self, playback, head)
 
-  for edit stream in @streams {
-    if stream.playback == playback { stream.set_playhead(head) }
+  for i in 0..@streams.size {
+    invariant every j in 0..i {
+      has_playhead_set((old @streams)[j], @streams[j], playback, head)
+    }
+
+    invariant every j in i..@streams.size { identical(@streams[j], (old @streams)[j]) }
+
+    if @streams[i].playback == playback { @streams[i].set_playhead(head) }
   }
 }
 
@@ -252,9 +259,7 @@ pub fn Scheduler.run_round(
   leftover = @leftover()
 
   play_blocks(@streams, deliver)
-  drop_finished(edit @streams)
-  advance(edit @streams)
-  top_up(edit @streams, edit @disk)
+  move_on(edit @streams, edit @disk)
   prove every stream in @streams {
     stream.file.blocks.round == @round
       and is_paid_for(stream, @disk.timing)
@@ -277,6 +282,31 @@ pub fn playbacks_have_run_out() -> never { panic("the volume has started 2^56 pl
 
 fn clock_has_run_out() -> never {
   panic("the disk has run for 146,000 years of simulated time")
+}
+
+// Gets the streams ready for the next round, once this one's blocks have been handed over.
+fn move_on(edit streams: List<Stream>, edit disk: Disk) {
+  proved require can_read(streams, disk)
+
+  claim disk.has_only_read(old disk)
+  claim disk.clock <= old disk.clock + promise(disk.timing, old streams)
+  claim streams.sum(stream => stream.share) <= (old streams).sum(stream => stream.share)
+  claim if are_distinct(old streams) { are_distinct(streams) }
+  claim have_moved_on(old streams, streams)
+  claim if are_in_step(old streams) { are_in_step(streams) }
+
+  drop_finished(edit streams)
+  spec kept = streams
+  advance(edit streams)
+  prove every was in kept {
+    any stream in streams { has_advanced(was, stream) }
+  }
+
+  prove every stream in streams {
+    any was in old streams { has_advanced(was, stream) }
+  }
+
+  top_up(edit streams, edit disk)
 }
 
 // Reads each stream's next block, unless it's buffered already or the file has ended.
@@ -423,9 +453,24 @@ fn drop_finished(edit streams: List<Stream>) {
 fn advance(edit streams: [Stream]) {
   proved require every stream in streams { not stream.playhead.is_ending() }
 
-  for edit stream in streams {
-    if stream.playhead.is_due() { stream.set_playhead(stream.playhead.advanced()) }
+  claim streams.size == old streams.size
+    and every i, stream in streams { has_advanced((old streams)[i], stream) }
+  claim streams.sum(stream => stream.share) == (old streams).sum(stream => stream.share)
+  claim if are_distinct(old streams) { are_distinct(streams) }
+
+  for i in 0..streams.size {
+    invariant every j in 0..i { has_advanced((old streams)[j], streams[j]) }
+    invariant every j in i..streams.size { identical(streams[j], (old streams)[j]) }
+
+    head = streams[i].playhead
+    if head.is_due() { streams[i].set_playhead(head.advanced()) }
   }
+}
+
+// It will have moved on by a round, once it's buffered.
+spec fn has_advanced(was: Stream, stream: Stream) -> Bool {
+  stream.is_same_as(was)
+    and Playhead { ..stream.playhead, is_buffered: true }.is_a_round_after(was.playhead)
 }
 
 // The uploads are a queue. The first one that writes anything goes to the back, so that a long one
