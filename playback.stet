@@ -174,6 +174,11 @@ pub unique type Volume {
     identical(@scheduler, old @scheduler)
   }
 
+  // No control books more time, or gives any up for an upload or another playback to take.
+  claim every pub method except [play, stop, run_round] {
+    @scheduler.promised() == (old @scheduler).promised()
+  }
+
   // A ready file stays just as it is until it's removed.
   claim every pub method except [remove] {
     every title, file in old @files {
@@ -602,6 +607,19 @@ pub fn Volume.is_playing(self, playback: Playback) -> Bool {
 
 // How a playback stands, or none if it has ended or been stopped.
 pub fn Volume.status(self, playback: Playback) -> PlaybackStatus? {
+  claim (result is not none) == @is_playing(playback)
+
+  // It's true of the film and of each track. A Duration can't be longer than 2^60 microseconds.
+  claim every each in @scheduler.streams {
+    if each.playback == playback {
+      result is some(told)
+        and told.position.micros() == min(each.playhead.block * @scheduler.round, 1 << 60)
+        and told.length.micros() == min(each.playhead.length * @scheduler.round, 1 << 60)
+        and told.is_paused == each.playhead.is_paused
+        and told.is_looping == each.playhead.is_looping
+    }
+  }
+
   head = try @scheduler.playhead(playback)
   PlaybackStatus {
     position: @settings.round * head.block,

@@ -582,6 +582,28 @@ spec fn has_moved_on(was: Stream, stream: Stream) -> Bool {
   stream.is_same_as(was) and stream.playhead.is_a_round_after(was.playhead)
 }
 
+// What a visitor can count on after any round, whatever anyone did before it.
+pub proof fn nobody_is_left_waiting(were: [Stream], streams: [Stream]) {
+  require have_moved_on(were, streams), are_in_step(were)
+
+  // Only a pause keeps a playback waiting for a second round.
+  claim every stream in streams { stream.playhead.is_paused or stream.playhead.is_due() }
+
+  // One that's paused or looping never loses its place.
+  claim every was in were {
+    if was.playhead.is_paused or was.playhead.is_looping { goes_on(was, streams) }
+  }
+
+  // No film goes on without one of its tracks, and no track without its film.
+  claim every was in were {
+    every stream in streams { stream.playback != was.playback or goes_on(was, streams) }
+  }
+}
+
+spec fn goes_on(was: Stream, streams: [Stream]) -> Bool {
+  any stream in streams { stream.is_same_as(was) }
+}
+
 proof fn next_is_paid_for(stream: Stream, timing: Timing) {
   require is_paid_for(stream, timing)
 

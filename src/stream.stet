@@ -212,3 +212,13 @@ pub proof fn player_is_fed(stream: Stream, block: Int, cue: Cue, bytes: [u8]) {
     }
   }
 }
+
+// Whatever its file's rate, a block starts within a byte of its time. So streams that are on the
+// same block are at the same moment of the film.
+pub proof fn block_starts_on_time(stream: Stream, block: Int, cue: Cue, bytes: [u8]) {
+  require stream.is_block(block, cue, bytes)
+
+  spec blocks = stream.file.blocks
+
+  claim (cue.offset - 1) * 1_000_000 < block * blocks.round * blocks.rate <= cue.offset * 1_000_000
+}
