@@ -1,8 +1,10 @@
 // Times the package at a museum's size. It uploads a film and its two tracks, plays them in as many
-// galleries as are admitted, and checks the edges of every block that arrives.
+// galleries as are admitted, and checks the edges of every block that arrives. Then the galleries
+// loop them, while a visitor works the controls of a kiosk.
 //
 // The argument is the film's length in minutes, or 5 if there's none. Each minute takes 76 MB.
-import playback { Playback, Settings, Volume }
+import playback { Cue, Playback, Settings, Volume }
+import random
 
 data Title { name: Text, rate: Int }
 
@@ -28,6 +30,43 @@ fn store(edit volume: Volume, title: Title, size: Int) {
   }
 }
 
+fn check_edges(cue: Cue, bytes: [u8]) {
+  last = bytes.size - 1
+  if bytes[0] != cue.offset % period or bytes[last] != (cue.offset + last) % period {
+    panic("wrong bytes")
+  }
+}
+
+// Plays two laps on a full disk. Every round has to hand each gallery the next block of each file.
+fn loop_beside_a_kiosk(edit volume: Volume, galleries: Int, lap_rounds: Int) {
+  kiosk = volume.play("film", ["signing", "description"], is_looping: true)
+  for _ in 0..galleries {
+    _ = volume.play("film", ["signing", "description"], is_looping: true)
+  }
+
+  _ = volume.run_round((_, _) => {})
+
+  var rng = random.new(1)
+  for round in 0..2 * lap_rounds {
+    match rng.below(4) {
+      0 => volume.pause(kiosk)
+      1 => volume.jump(kiosk, rng.below(lap_rounds) * 500ms)
+      else => volume.resume(kiosk)
+    }
+
+    var served = 0
+    _ = volume.run_round((cue, bytes) => {
+      check_edges(cue, bytes)
+      if cue.playback != kiosk {
+        if cue.offset != round % lap_rounds * titles[cue.track].rate / 2 { panic("wrong block") }
+        served += 1
+      }
+    })
+
+    if served != galleries * titles.size { panic("a gallery ran dry") }
+  }
+}
+
 fn main() -> u8 {
   minutes = if Env.args().first() is some(text) { text.to_int() else 0 } else { 5 }
   if not 1 <= minutes <= 600 {
@@ -50,11 +89,7 @@ fn main() -> u8 {
   var played = 0, longest = 0s
   while volume.is_playing(shows[0]) {
     report = volume.run_round((cue, bytes) => {
-      last = bytes.size - 1
-      if bytes[0] != cue.offset % period or bytes[last] != (cue.offset + last) % period {
-        panic("wrong bytes")
-      }
-
+      check_edges(cue, bytes)
       played += bytes.size
     })
 
@@ -66,5 +101,9 @@ fn main() -> u8 {
     "{shows.size} galleries played {played.with_commas()} bytes in {Clock.monotonic() - stored}"
   )
   Console.print("the longest round's reads took {longest} of 500ms")
+
+  ended = Clock.monotonic()
+  loop_beside_a_kiosk(edit volume, shows.size - 1, minutes * 120)
+  Console.print("{shows.size - 1} looped twice beside a kiosk in {Clock.monotonic() - ended}")
   0
 }
