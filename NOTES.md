@@ -36,3 +36,4 @@ None.
 - Uploads are a queue, and the first one that writes anything in a round goes to the back. So no turn is spent on a file that has no bytes waiting, or on a round that has no time left over.
 - So that the arithmetic fits in 64 bits, a disk has at most 512 TiB in 512-byte sectors, each of its times is at most a second, and a round is from 1ms to an hour. No zone may have longer tracks than the one outside it.
 - A volume lasts for 2^56 playbacks and 146,000 years of simulated time. Past either, the call panics.
+- A `Duration` holds at most 36,000 years, so that's the longest position or length that can be given or reported.

@@ -40,12 +40,18 @@ fn main() {
 | `Volume.new(model, settings)` | Makes an empty disk from a data sheet. `Settings` has the round's length (500ms), the rate that counts as demanding, the upload buffer's size, and `pace: :worst` for a disk that takes all of its stated time. |
 | `create(name, size, rate)` | Sets aside room for a file. |
 | `write(name, bytes)` | Takes as many of its next bytes as the upload buffer holds, and returns how many. |
-| `play(film, tracks)` | Starts them all after one round of buffering, or fails and says why. |
+| `play(film, tracks, position, is_looping)` | Starts them all after one round of buffering, or fails and says why. By default they play once, from the beginning. |
+| `pause(playback)`, `resume(playback)` | Hold it and carry on, each from the next round. |
+| `jump(playback, position)` | Moves it at once. The next round buffers, even if it's paused, so a film can be cued up. |
+| `set_looping(playback, is_looping)` | Switches looping on or off, with no gap. |
+| `status(playback)` | Gives its `position`, `length`, `is_paused` and `is_looping`, or none once it has ended. |
 | `run_round(deliver)` | Passes on each stream's bytes, runs one round of simulated time while they play, and reports how the time was spent. To play in real time, call it once per round. |
 | `stop(playback)`, `remove(name)` | End a playback, and delete a file or cancel its upload. |
 | `is_ready`, `is_playing`, `info`, `names`, `promised`, `free_bytes` | Say how things stand. |
 
-demo/main.stet draws each round while galleries fill the disk and staff upload a film. Build it with `stet build demo/main.stet -o tmp/demo`, and run `tmp/demo`.
+Each control acts on a film and all its tracks. It fails with `:ended` once the playback is over, and a jump outside the playback fails with `:bad_position`. Positions are rounded down to a whole round. **A lap is a whole number of rounds,** so a short last block still takes a round: a looping clip of 1.2s starts again every 1.5s. Until a playback ends or is stopped, all its files keep their shares of the round, so stop one that a visitor has paused and left.
+
+demo/main.stet shows a looping gallery beside a visitor at a kiosk, and then draws each round while galleries fill the disk and staff upload a film. Build it with `stet build demo/main.stet -o tmp/demo`, and run `tmp/demo`.
 
 ## How it works
 A file is cut into blocks of one round's data, and stored in runs of whole blocks, so a stream costs one seek a round. Demanding files fill the disk from the fast outer edge, and the others from the inner edge. A round reads every stream's next block in one sweep inward, so the time that it promises is
@@ -56,12 +62,14 @@ where a transfer includes its track switches and the arm's way back over them. A
 
 ## What's proved
 These hold on any data sheet, and after any series of calls.
-- **No stream runs dry.** No round is overbooked or ends late. From the round after its buffering until its last block, every round hands each stream its next block, once, before it reads or writes anything, and hands over nothing else. A block starts where the last one ended, and lasts for its round at the file's rate, unless the file ends first.
+- **No stream runs dry.** No round is overbooked or ends late. A playback only waits while it's paused, and for one round after a start or a jump. Every other round hands it the block at its position from each file that reaches that far, once, before it reads or writes anything. Nothing else is handed over. A block starts within a byte of the position, just where the block before it ends, and lasts for its round at the file's rate, unless the file ends first.
+- **A playback keeps its place.** Each round that it plays moves it on by a round, or from its end straight to its beginning if it's looping. All its files keep their shares until it's stopped, or plays its longest file's last block with looping off.
+- **Each control does just what it says,** and `status` reports the result. A control is refused exactly when the playback has ended or the position is bad, and then nothing changes. None changes the promise, or any other playback.
 - **What plays is what was uploaded.** The bytes that a stream is handed are the ones that `write` took for that file, at that offset, whatever else is stored or removed.
-- **A film and its tracks start together,** in the same round, or else the request is refused and nothing changes. Ready files are refused only if the sum above doesn't fit.
+- **A film and its tracks start together,** or else the request is refused and nothing changes. From then on they're always at the same position, and they end together. Ready files are refused only for a bad position, or if the sum above doesn't fit.
 - **Uploads keep out of the promise.** The time that the disk itself counts as writing is no more than the round less the promise, and it all comes after the reads. Only `run_round` uses the disk.
 - **Uploads get the rest.** Once `write` has taken all of a file, it's ready after any round that leaves enough unpromised time unused for a seek across the disk and two turns.
-- **Running streams are left alone** by `create`, `write`, `remove` and `play`, and `stop` ends only the playback that it's given. A file can't be removed while it plays.
+- **Running streams are left alone** by `create`, `write`, `remove` and `play`, and `stop` ends only the playback that it's given. A file can't be removed until its playback is over.
 - **Files never overlap,** and no free sector is lost. A file is in runs of whole blocks, in zones that can feed it, and no gap that could hold and feed one of its blocks is left nearer to its edge when it's created. A valid new file is refused only if the outermost zone is too slow for it, or the usable gaps are too small.
 - **A refusal gives a true reason,** such as a name that's missing or taken, a track that's still uploading, or a file that's playing or too fast.
 - **A stream's buffer** is at most two rounds of its data, each rounded up to a sector.
@@ -80,4 +88,4 @@ These hold on any data sheet, and after any series of calls.
 - Which error `Volume.new` gives, and `create` for an impossible size or rate. The times in a `busy` refusal, and what `info`, `names`, `promised` and `free_bytes` report.
 - That an upload of many rounds gets to its end, that any upload does if a round is shorter than a seek and two turns, and that uploads take turns.
 
-tests/museum.tests runs random days on random disks against a plain model, which says where each file must go, why a call is refused, and what each player is handed. At the end of a day, every upload has to finish and play back. tests/turns.tests checks that no upload waits for more than a round for each of the others, and test/real_time.stet that uploads don't delay a delivery by the real clock. test/full_size.stet times a full-length film: with its two tracks, 90 minutes (6.8 GB) took 9 seconds to upload and 5 to play in 12 galleries, in about as much memory as the files.
+tests/museum.tests runs random days on random disks against a plain model, which says where each file must go, why a call is refused, and what each player is handed while visitors pause, jump and loop. At the end of a day, every upload has to finish and play back. tests/turns.tests checks that no upload waits for more than a round for each of the others, and test/real_time.stet that uploads don't delay a delivery by the real clock. test/full_size.stet times a full-length film: with its two tracks, 90 minutes (6.8 GB) took 4 seconds to upload and 6 to play in 12 galleries, in about as much memory as the files. It then loops it on a full disk, and checks that a kiosk's controls cost no gallery a block.
