@@ -169,7 +169,6 @@ fn Stream.bytes(self) -> [u8] {
   claim appears_at(@contents, result, start)
 
   block = @playhead.block
-  proof block_is_contiguous(@file, block)
   @buffer[@half_start()..][..@file.blocks.start(block + 1) - @file.blocks.start(block)]
 }
 
