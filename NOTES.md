@@ -1,18 +1,20 @@
 # Notes
 
 ## Open questions about the spec
-None.
+1. **What should happen when staff raise the upload reserve above the time that playback has left?** With 32 films looping, 736µs of a round is unpromised, so a reserve of 100ms could only come out of running playbacks. Rules 1 and 3 forbid that. Today the reserve is accepted and turns new playbacks away at once, but uploads get only the unpromised time until enough playbacks end or are stopped. Loops never end by themselves, so staff have to stop some. Would you rather have such a change refused, or have the volume stop galleries?
 
 ## Rules that must always hold
 1. Once my playback is admitted, it never runs dry while the disk keeps to its stated timing, across any number of laps. It only waits while it's paused, and for one round after a start or a jump.
 2. I get a film together with every accessibility track that I asked for, in step, or I get none of them and nothing changes. After any series of controls, they're all at the same position.
-3. An upload never takes time that the round has promised to playback, including a paused playback's and a finished track's.
+3. An upload never takes time that the round has promised to playback, including a paused playback's and a finished track's, whatever the upload reserve is.
 4. What I play is exactly what was uploaded for that position, whatever else is stored or removed.
 5. A stream's buffer holds no more than two rounds of its data, each rounded up to a sector.
 6. A file is stored in runs long enough that a round reads it with one seek, and a demanding file gets the outermost room that's free.
-7. If my files are ready and my starting position is good, I'm refused only when the calculated worst case doesn't fit in a round. Once I'm admitted, no control is refused for lack of disk time.
+7. If my files are ready and my starting position is good, I'm refused only when the calculated worst case, plus the upload reserve, doesn't fit in a round. Once I'm admitted, no control is refused for lack of disk time.
 8. Nothing that I do with my playback's controls changes what another running playback is handed, or when.
 9. No refusal changes anything.
+10. With a large enough reserve, my upload keeps moving, however many galleries ask to play. Only playbacks that were admitted before the reserve was raised can hold any of its time (question 1).
+11. With a reserve of zero, every answer is the one that a volume without a reserve would give.
 
 ## Other rules
 - The disk and its list of files are in memory only, and don't outlast the program.
@@ -31,7 +33,10 @@ None.
 - Each volume numbers its playbacks from 0. Given another volume's `Playback`, a call acts on its own playback of that number.
 - A round that plays no whole number of bytes is rounded so that the stream is less than a byte ahead. A file slower than a byte a round gets some empty deliveries.
 - A round's deliveries come in no particular order.
-- Uploads are the only background copying. None of the round is kept for them, so they wait for as long as playback has booked nearly all of it.
+- Uploads are the only background copying. They have all the time that isn't promised, and a write only starts if it's sure to finish in that time. So with too small a reserve, they wait for as long as playback has booked nearly all of the round.
+- The upload reserve starts at zero, and can be from zero to a whole round. Any other is refused as a bad reserve. A change counts for the next round and the very next `play`.
+- The reserve is kept whether or not an upload is waiting, and an exact fit is admitted. A busy refusal's `needed` includes the reserve, and the promise that's reported doesn't.
+- The reserve has no effect on which files can be created, or where they go. So a file can be stored, and be unable to play until the reserve is lowered.
 - `upload_buffer` has no ceiling. With one that's larger than memory, `create` of a file that large ends the program.
 - Uploads are a queue, and the first one that writes anything in a round goes to the back. So no turn is spent on a file that has no bytes waiting, or on a round that has no time left over.
 - So that the arithmetic fits in 64 bits, a disk has at most 512 TiB in 512-byte sectors, each of its times is at most a second, and a round is from 1ms to an hour. No zone may have longer tracks than the one outside it.
