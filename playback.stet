@@ -110,6 +110,14 @@ pub ControlError is Shown {
   fn text(self) -> Text { @message }
 }
 
+pub table ReserveError | message: Str {
+  bad_reserve          | "the upload reserve must be from zero to a whole round"
+}
+
+pub ReserveError is Shown {
+  fn text(self) -> Text { @message }
+}
+
 // Sectors in a row that hold part of a file. Zone 0 is the outermost.
 pub data Extent { zone: Size, first_sector: Int, sectors: Int }
 
@@ -170,9 +178,16 @@ pub unique type Volume {
 
   // Only a round uses the disk, and managing files leaves the running streams alone.
   claim every pub method except [run_round] { identical(@scheduler.disk, old @scheduler.disk) }
-  claim every pub method except [play, pause, resume, jump, set_looping, stop, run_round] {
-    identical(@scheduler, old @scheduler)
-  }
+  claim every pub method except [
+    play,
+    pause,
+    resume,
+    jump,
+    set_looping,
+    stop,
+    set_upload_reserve,
+    run_round,
+  ] { identical(@scheduler, old @scheduler) }
 
   // No control books more time, or gives any up for an upload or another playback to take.
   claim every pub method except [play, stop, run_round] {
@@ -229,6 +244,7 @@ pub fn Volume.new(model: DiskModel, settings: Settings = Settings {}) -> Volume 
       and result.geometry.follows(model)
       and result.files.is_empty()
       and result.scheduler.streams.is_empty()
+      and result.upload_reserve() == 0s
   }
 
   // A round has to have time for the arm's two strokes, and for a sector of the outermost zone.
@@ -423,11 +439,13 @@ pub fn Volume.play(
       and every each in running { each.playback != result }
   }
 
-  // Ready files are refused only for a bad position, or if the worst case doesn't fit in a round.
+  // Ready files are refused only for a bad position, or if the worst case and the upload reserve
+  // don't fit in a round.
   claim if @is_ready(film) and every name in tracks { @is_ready(name) } {
     booked = @geometry.timing.sweep_travel() + (old @scheduler.streams).sum(each => each.share)
+    worst_case = booked + @share_of(film) + tracks.sum(name => @share_of(name))
     if @is_within(position, film, tracks) {
-      fails == (booked + @share_of(film) + tracks.sum(name => @share_of(name)) > @scheduler.round)
+      fails == (worst_case + @upload_reserve().micros() > @scheduler.round)
     } else {
       fails :bad_position
     }
@@ -631,6 +649,29 @@ pub fn Volume.status(self, playback: Playback) -> PlaybackStatus? {
 
 // How much of the next round belongs to playback. Uploads may have the rest.
 pub fn Volume.promised(self) -> Duration { @scheduler.promised() * 1us }
+
+// How much of each round `play` keeps for uploads. It starts at zero.
+pub fn Volume.upload_reserve(self) -> Duration { @scheduler.reserve * 1us }
+
+// From now on, refuses any playback that would leave uploads less than `reserve` of a round.
+//
+// A write only starts if it's sure to finish. So to keep uploads moving, reserve at least the
+// disk's `settle + stroke + 2 * rotation`, which is 32,666us on the desktop disk.
+//
+// Playbacks that are already running keep their time. While `promised()` and the reserve add up to
+// more than a round, uploads have only what isn't promised, so stop playbacks until the two fit.
+pub fn Volume.set_upload_reserve(edit self, reserve: Duration) fails ReserveError {
+  claim never panics
+  claim succeeds == (0s <= reserve <= @settings.round)
+  claim if fails { identical(self, old self) } else { @upload_reserve() == reserve }
+
+  // Nothing else changes.
+  claim identical(self, Volume { ..old self, scheduler: @scheduler })
+  claim @scheduler.differs_only_in_reserve(old @scheduler)
+
+  if not 0s <= reserve <= @settings.round { fail :bad_reserve }
+  @scheduler.set_reserve(reserve.micros())
+}
 
 // Runs one round, and calls `deliver` with the bytes that each stream plays in it.
 pub fn Volume.run_round(edit self, deliver: fn(Cue, [u8])) -> RoundReport {

@@ -12,7 +12,8 @@ import ./playhead { Playhead }
 import ./stream { Cue, Playback, Stream, hand_over, is_topped_up }
 import ./upload { Upload }
 
-// The round that a refused playback would have needed, beside the one that there is.
+// The round that a refused playback would have needed, including the upload reserve, beside the one
+// that there is.
 pub data Busy { needed: Duration, round: Duration }
 
 // How a round was spent. Playback was `promised` some of it, and used `reading` of that.
@@ -20,6 +21,7 @@ pub data RoundReport { promised: Duration, reading: Duration, uploading: Duratio
 
 pub type Scheduler {
   pub readonly round: RoundLength,
+  pub readonly reserve: Size,  // How much of a round `admit` keeps for uploads.
   pub readonly rounds_done: Size,
   pub readonly disk: Disk,
   pub readonly streams: List<Stream>,
@@ -28,6 +30,9 @@ pub type Scheduler {
   // A round is never overbooked, and each stream's share covers the slowest of its blocks.
   claim promise(@disk.timing, @streams) <= @round
   claim every stream in @streams { is_paid_for(stream, @disk.timing) }
+
+  // The reserve fits in a round, but may have been raised past what the promise leaves of one.
+  claim @reserve <= @round
 
   // No file has changed since its stream was admitted.
   claim every stream in @streams { stored(stream.file, @disk.platter) == stream.contents }
@@ -76,7 +81,14 @@ spec fn is_paid_for(stream: Stream, timing: Timing) -> Bool {
 }
 
 pub fn Scheduler.new(timing: Timing, pace: Pace, round: RoundLength) -> Scheduler {
-  Scheduler { round, rounds_done: 0, disk: Disk.new(timing, pace), streams: [], admitted: 0 }
+  Scheduler {
+    round,
+    reserve: 0,
+    rounds_done: 0,
+    disk: Disk.new(timing, pace),
+    streams: [],
+    admitted: 0,
+  }
 }
 
 // How much of the next round belongs to playback.
@@ -92,6 +104,17 @@ fn Scheduler.leftover(self) -> Size { @round - @promised() }
 
 fn Scheduler.shares(self) -> Int { @streams.sum(stream => stream.share) }
 
+// Streams that are running keep their shares, even if that leaves uploads less than the reserve.
+pub fn Scheduler.set_reserve(edit self, reserve: Size) {
+  proved require reserve <= @round
+
+  @reserve = reserve
+}
+
+pub spec fn Scheduler.differs_only_in_reserve(self, before: Scheduler) -> Bool {
+  identical(self, Scheduler { ..before, reserve: @reserve })
+}
+
 // Starts all of the files, or none. Their first blocks are read in the next round, and play in the
 // one after.
 pub fn Scheduler.admit(edit self, files: [Frozen<Layout>], start: Playhead) -> Playback fails Busy {
@@ -99,9 +122,9 @@ pub fn Scheduler.admit(edit self, files: [Frozen<Layout>], start: Playhead) -> P
   proved require not start.is_buffered
   proved require every file in files { file.blocks.round == @round and file.suits(@disk.timing) }
 
-  // It's refused only if the worst case doesn't fit, and a refusal changes nothing.
+  // It's refused only if the worst case and the reserve don't fit, and a refusal changes nothing.
   spec booked = (old @disk).timing.sweep_travel() + (old @streams).sum(stream => stream.share)
-  claim fails == (booked + files.sum(file => file.share(@disk.timing)) > @round)
+  claim fails == (booked + files.sum(file => file.share(@disk.timing)) + @reserve > @round)
   claim if fails { identical(self, old self) }
 
   // Otherwise the running streams are left alone, and each file gets one that starts with the rest.
@@ -122,7 +145,7 @@ pub fn Scheduler.admit(edit self, files: [Frozen<Layout>], start: Playhead) -> P
     every stream in old @streams { stream.playback != result }
   }
 
-  needed = @round_with(files)
+  needed = @round_with(files) + @reserve
   if needed > @round {
     // It takes billions of tracks to pass 64 bits, and so long a Duration already means forever.
     fail Busy { needed: (Int.of(needed) else Int.max_value()) * 1us, round: @round * 1us }

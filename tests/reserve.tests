@@ -1,0 +1,95 @@
+// The upload reserve, on the desktop disk with its default rounds of 500ms.
+
+import playback { Busy, Pace, Playback, Settings, Volume }
+
+// A loop of the film adds 14,727us to the promise, and the arm's travel is 28,000us.
+fn stocked_volume(reserve: Duration, pace: Pace = :typical) -> Volume {
+  var volume = Volume.new(playback.desktop_disk(), Settings { pace })
+  store(edit volume, "film", 2_000_000, 1_000_000)
+  store(edit volume, "signing", 250_000, 250_000)
+  volume.set_upload_reserve(reserve)
+  volume
+}
+
+fn store(edit volume: Volume, name: Str, size: Size, rate: Int) {
+  volume.create(name, size, rate)
+  expect volume.write(name, List.filled(size, u8(1))) == size
+  _ = volume.run_round((_, _) => {})
+}
+
+fn start_loops(edit volume: Volume, count: Size) -> List<Playback> {
+  List.filled_by(count, _ => volume.play("film", is_looping: true))
+}
+
+fn expect_busy(edit volume: Volume, needed: Duration) {
+  expect volume.play("film", is_looping: true) fails :busy(Busy { needed, round: 500ms })
+}
+
+test "the reserve starts at zero, and isn't part of the promise" {
+  var volume = Volume.new(playback.desktop_disk())
+  expect volume.upload_reserve() == 0s
+  volume.set_upload_reserve(100ms)
+  expect volume.upload_reserve() == 100ms and volume.promised() == 0s
+}
+
+test "a reserve below zero or longer than the round is refused" {
+  var volume = stocked_volume(100ms)
+  bad = each(-1us, 500_001us, Duration.from_ms(Int.min_value()), Duration.from_ms(Int.max_value()))
+  expect volume.set_upload_reserve(bad) fails :bad_reserve
+  expect volume.upload_reserve() == 100ms
+}
+
+test "a gallery is turned away to keep the reserve, though no upload is waiting" {
+  var volume = stocked_volume(100ms)
+  _ = start_loops(edit volume, 25)
+  expect volume.promised() == 396_175us
+  expect_busy(edit volume, 510_902us)
+}
+
+test "an exact fit is admitted" {
+  var exact = stocked_volume(103_825us), over = stocked_volume(103_826us)
+  _ = start_loops(edit exact, 25)
+  expect_busy(edit exact, 514_727us)
+  _ = start_loops(edit over, 24)
+  expect_busy(edit over, 500_001us)
+}
+
+test "a change of the reserve counts for the very next request" {
+  var volume = stocked_volume(0s)
+  _ = start_loops(edit volume, 10)
+  for _ in 0..3 {
+    _ = volume.run_round((_, _) => {})
+  }
+
+  volume.set_upload_reserve(300ms)
+  _ = start_loops(edit volume, 1)
+  expect_busy(edit volume, 504_724us)
+
+  volume.set_upload_reserve(0s)
+  _ = start_loops(edit volume, 21)
+  expect_busy(edit volume, 513_991us)
+}
+
+test "a film and its track are refused together if the reserve leaves room for just one" {
+  var volume = stocked_volume(450ms)
+  expect volume.play("film", ["signing"]) fails :busy(Busy { needed: 505_656us, round: 500ms })
+  expect volume.promised() == 0s
+  _ = volume.play("film")
+  expect volume.promised() == 42_727us
+}
+
+test "with the whole round reserved, a request's other faults are still reported first" {
+  var volume = stocked_volume(500ms)
+  volume.create("audio", 1000, 1000)
+  expect_busy(edit volume, 542_727us)
+  expect volume.play("film", position: 2s) fails :bad_position
+  expect volume.play("film", ["captions"], position: each(0s, 2s)) fails :not_found("captions")
+  expect volume.play("film", ["audio"], position: each(0s, 2s)) fails :still_uploading("audio")
+}
+
+test "the reserve has no effect on which files can be created, or where they go" {
+  var reserved = stocked_volume(500ms), plain = stocked_volume(0s)
+  reserved.create("feature", 1_000_000_000, 120_000_000)
+  plain.create("feature", 1_000_000_000, 120_000_000)
+  expect reserved.info("feature") is some(info) and plain.info("feature") == info
+}
