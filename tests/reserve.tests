@@ -1,6 +1,6 @@
 // The upload reserve, on the desktop disk with its default rounds of 500ms.
 
-import playback { Busy, Pace, Playback, Settings, Volume }
+import playback { Busy, Pace, Playback, RoundReport, Settings, Volume }
 
 // A loop of the film adds 14,727us to the promise, and the arm's travel is 28,000us.
 fn stocked_volume(reserve: Duration, pace: Pace = :typical) -> Volume {
@@ -92,4 +92,89 @@ test "the reserve has no effect on which files can be created, or where they go"
   reserved.create("feature", 1_000_000_000, 120_000_000)
   plain.create("feature", 1_000_000_000, 120_000_000)
   expect reserved.info("feature") is some(info) and plain.info("feature") == info
+}
+
+// How a round of an upload went, and how many blocks were handed over in it.
+data Round { report: RoundReport, blocks: Int }
+
+// Creates a file of 50 MB. Until it's ready, or for 20 rounds, offers it all of its remaining bytes
+// and runs a round.
+fn upload_premiere(edit volume: Volume) -> List<Round> {
+  bytes = List.filled(50_000_000, u8(2))
+  volume.create("premiere", bytes.size, 1_000_000)
+  var rounds = List<Round>(), sent = 0
+  while rounds.size < 20 and not volume.is_ready("premiere") {
+    sent += volume.write("premiere", bytes[sent..])
+    rounds.push(run_round(edit volume))
+  }
+
+  rounds
+}
+
+fn run_round(edit volume: Volume) -> Round {
+  var blocks = 0
+  report = volume.run_round((_, _) => { blocks += 1 })
+  Round { report, blocks }
+}
+
+test "an upload finishes while the galleries loop" {
+  var volume = stocked_volume(100ms, :worst)
+  _ = start_loops(edit volume, 25)
+  expect_busy(edit volume, 510_902us)
+  _ = run_round(edit volume)
+
+  rounds = upload_premiere(edit volume)
+  expect volume.is_ready("premiere") and rounds.size == 5
+  for round in rounds {
+    expect round.blocks == 25 and round.report.promised == 396_175us
+    expect round.report.uploading <= 103_825us
+  }
+}
+
+test "uploads still have the unpromised time beyond the reserve" {
+  var reserved = stocked_volume(50ms, :worst), plain = stocked_volume(0s, :worst)
+  rounds = upload_premiere(edit reserved)
+  expect reserved.is_ready("premiere") and rounds.size == 3
+  expect rounds.all(round => round.report.uploading > 100ms)
+  expect rounds == upload_premiere(edit plain)
+}
+
+test "a reserve that's raised on a booked disk takes nothing from the galleries" {
+  var volume = stocked_volume(0s, each(Pace.all))
+  loops = start_loops(edit volume, 32)
+  _ = run_round(edit volume)
+  volume.set_upload_reserve(100ms)
+  expect volume.upload_reserve() == 100ms and volume.promised() == 499_264us
+  for round in upload_premiere(edit volume) {
+    expect round.blocks == 32 and round.report.uploading == 0s
+  }
+
+  // They keep their controls too.
+  volume.pause(loops[0])
+  volume.resume(loops[0])
+  volume.jump(loops[0], 1s)
+  volume.set_looping(loops[0], true)
+
+  // The time that they give up goes to the upload, and not to another gallery.
+  for show in loops[25..] {
+    expect volume.stop(show)
+    expect_busy(edit volume, volume.promised() + 14_727us + 100ms)
+  }
+
+  expect 90ms < run_round(edit volume).report.uploading <= 103_825us
+}
+
+// The signing's reads leave the arm at the inner edge, and the upload goes at the outer one.
+test "a reserve of a seek and two turns keeps an upload moving from across the disk" {
+  var volume = stocked_volume(32_666us, each(Pace.all))
+  _ = start_loops(edit volume, 7)
+  for _ in 0..26 { _ = volume.play("signing", is_looping: true) }
+  expect volume.promised() + volume.upload_reserve() == 499_909us
+  expect upload_premiere(edit volume).all(round => round.report.uploading > 0s)
+}
+
+test "a reserve that's too short for a write leaves an upload waiting" {
+  var volume = stocked_volume(736us)
+  _ = start_loops(edit volume, 32)
+  expect upload_premiere(edit volume).all(round => round.report.uploading == 0s)
 }
