@@ -24,7 +24,8 @@ data Show {
 
 type Museum {
   sheet: DiskModel,
-  round: Int,  // In microseconds.
+  round: Int,        // In microseconds.
+  reserve: Int = 0,  // In microseconds.
   volume: Volume,
   used: List<Bool>,  // For each sector.
   titles: Map<Text, Title> = Map(),
@@ -36,6 +37,8 @@ type Museum {
   finished: Int = 0,
   laps: Int = 0,
   refused: Int = 0,
+  refused_for_uploads: Int = 0,
+  raised_past_the_promise: Int = 0,
   too_fast: Int = 0,
   no_space: Int = 0,
   scattered: Int = 0,
@@ -199,11 +202,12 @@ fn Museum.play(edit self, edit rng: Rng) {
     return
   }
 
-  needed = @worst_case(@playing() + names)
+  needed = @worst_case(@playing() + names) + @reserve
   if needed > @round {
     busy = Busy { needed: needed * 1us, round: @round * 1us }
     expect @volume.play(names[0], tracks, position * 1us) fails :busy(busy)
     @refused += 1
+    if needed - @reserve <= @round { @refused_for_uploads += 1 }
     return
   }
 
@@ -277,6 +281,23 @@ fn Museum.control_too_late(edit self, edit rng: Rng) {
   expect @volume.resume(show) fails :ended
   expect @volume.set_looping(show, true) fails :ended
   expect @volume.jump(show, rng.below(2) * -1us) fails :ended
+}
+
+// The staff ask for a reserve. It's often within a microsecond of a limit, or of leaving just
+// enough for one more file to play.
+fn Museum.set_reserve(edit self, edit rng: Rng) {
+  names = @titles.keys()
+  one_more = if rng.choice(names) is some(name) { @playing() + [copy name] } else { @playing() }
+  near = [0, @round, @round - @worst_case(one_more), rng.below(@round), rng.below(@round / 3)]
+  reserve = near[rng.below(5)] + rng.below(3) - 1
+  if not 0 <= reserve <= @round {
+    expect @volume.set_upload_reserve(reserve * 1us) fails :bad_reserve
+    return
+  }
+
+  @volume.set_upload_reserve(reserve * 1us)
+  @reserve = reserve
+  if @worst_case(@playing()) + reserve > @round { @raised_past_the_promise += 1 }
 }
 
 // Offers each upload up to `most` more bytes.
@@ -369,6 +390,7 @@ fn Museum.check_standing(self) {
     == 512 * (@used.size - @titles.map((_, each) => each.sectors.size).sum())
   expect @shows.all(show => @volume.is_playing(show.playback))
   expect @volume.promised().micros() == @worst_case(@playing())
+  expect @volume.upload_reserve().micros() == @reserve
   for show in @shows {
     expect @volume.status(show.playback) == PlaybackStatus {
       position: show.position * 1us,
@@ -384,7 +406,8 @@ fn Museum.check_standing(self) {
   }
 }
 
-// The visitors go home, and the uploads finish. Then each file is played to its end.
+// The visitors go home, and the uploads finish. Then each file is played to its end, with no
+// reserve.
 fn Museum.close(edit self) {
   for edit show in @shows {
     @volume.resume(show.playback)
@@ -403,6 +426,8 @@ fn Museum.close(edit self) {
     @run_round(60_000)
   }
 
+  @volume.set_upload_reserve(0s)
+  @reserve = 0
   for name in @titles.keys() {
     show = @volume.play(name)
     @shows.push(Show { playback: show, names: [name], length: @length([name]) })
@@ -411,10 +436,15 @@ fn Museum.close(edit self) {
   }
 }
 
-fn run_day(seed: u64, pace: Pace, steps: Int) -> Museum {
+fn run_day(seed: u64, pace: Pace, steps: Int, has_reserve: Bool = false) -> Museum {
   var rng = random.new(seed)
   var museum = Museum.new(edit rng, pace)
   for _ in 0..steps {
+    if has_reserve and rng.below(8) == 0 {
+      museum.set_reserve(edit rng)
+      museum.check_standing()
+    }
+
     name = "file {rng.below(8)}"
     match rng.below(17) {
       0..=2 => museum.create(name, edit rng)
@@ -438,6 +468,19 @@ fn run_day(seed: u64, pace: Pace, steps: Int) -> Museum {
 
 test "every rule holds through a random day" (seed: u64, pace: Pace) {
   _ = run_day(seed, pace, 150)
+}
+
+test "every rule holds through a day on which the staff change the reserve" (
+  seed: u64,
+  pace: Pace,
+) {
+  _ = run_day(seed, pace, 150, has_reserve: true)
+}
+
+test "such a day turns galleries away for uploads, and has reserves that come too late" {
+  museum = run_day(each(1, 2, 3), each(Pace.all), 1500, has_reserve: true)
+  expect museum.refused_for_uploads > 20 and museum.raised_past_the_promise > 10
+  expect museum.finished > 20
 }
 
 test "a long day has plenty of refusals, of laps, and of streams that play to the end" {

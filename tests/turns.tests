@@ -1,11 +1,11 @@
-// Checks that uploads share the leftover time, while files come and go and a clip has some of the
-// rounds to itself.
+// Checks that uploads share the leftover time, while files come and go, and either a clip has some
+// of the rounds to itself or galleries ask for all but the reserve.
 
 import playback { DiskModel, Pace, Settings, Volume, ZoneModel }
 import random
 
 // An upload whose buffer is kept full. Since the disk last wrote any of it, it has `missed` some
-// rounds that had no playback, and the `others` have had bytes written.
+// rounds that had no playback or a reserve, and the `others` have had bytes written.
 data Sender { name: Text, missed: Int = 0, others: Set<Text> = Set() }
 
 type Office { volume: Volume, bytes: List<u8>, senders: List<Sender> = [] }
@@ -20,18 +20,22 @@ fn Office.new(pace: Pace, upload_buffer: Size) -> Office {
     track_switch: 1ms,
   }
 
-  var volume = Volume.new(sheet, Settings { round: 100ms, upload_buffer, pace })
-  bytes = List.filled(200_000, u8(1))
+  volume = Volume.new(sheet, Settings { round: 100ms, upload_buffer, pace })
+  var office = Office { volume, bytes: List.filled(200_000, u8(1)) }
 
   // The clip leaves too little of a round for any write.
-  volume.create("clip", 70_000, 700_000)
-  var sent = 0
-  while not volume.is_ready("clip") {
-    sent += volume.write("clip", bytes[sent..70_000])
-    _ = volume.run_round((_, _) => {})
-  }
+  office.store("clip", 70_000)
+  office
+}
 
-  Office { volume, bytes }
+// Stores a file that plays for one round.
+fn Office.store(edit self, name: Str, size: Size) {
+  @volume.create(name, size, 10 * size)
+  var sent = 0
+  while not @volume.is_ready(name) {
+    sent += @volume.write(name, @bytes[sent..size])
+    _ = @volume.run_round((_, _) => {})
+  }
 }
 
 fn Office.start_sending(edit self, name: Str) {
@@ -52,7 +56,7 @@ fn Office.run_round(edit self) {
     if served.has(sender.name) {
       sender = Sender { name: sender.name }
     } else {
-      if report.promised == 0s { sender.missed += 1 }
+      if report.promised == 0s or @volume.upload_reserve() > 0s { sender.missed += 1 }
       sender.others.add_all(served)
       expect sender.missed <= sender.others.size
     }
@@ -80,5 +84,33 @@ test "an upload waits for no more than a round for each of the others" (seed: u6
       3 => if office.volume.promised() == 0s { _ = office.volume.play("clip") }
       else => office.run_round()
     }
+  }
+}
+
+test "with a reserve, every upload keeps moving however many galleries ask" (
+  seed: u64,
+  pace: Pace,
+) {
+  var rng = random.new(seed)
+  var office = Office.new(pace, 20_000 + rng.below(150_000))
+  films = List.filled_by(6, i => "film {i}")
+  for film in films { office.store(film, 1 + rng.below(30_000)) }
+
+  // That's a seek across the disk and two turns.
+  office.volume.set_upload_reserve(25ms)
+  for step in 0..40 {
+    if office.senders.size < 4 and rng.below(4) == 0 {
+      name = "file {step}"
+      office.volume.create(name, 20_000_000, [5120, 512_000][rng.below(2)])
+      office.start_sending(name)
+    }
+
+    for _ in 0..20 {
+      _ = office.volume.play(films[rng.below(6)], is_looping: rng.below(20) == 0) catch :busy(_) {}
+    }
+
+    expect office.volume.play("clip") fails :busy(_)
+    expect 0s < office.volume.promised() <= 75ms
+    office.run_round()
   }
 }
