@@ -14,7 +14,9 @@ import ./src/geometry { Geometry, Timing, sector_size }
 import ./src/layout { Layout, can_feed, has_room, most_blocks }
 import ./src/platter { Platter }
 import ./src/playhead { Playhead, block_at, is_block_at }
-import ./src/scheduler { Scheduler, are_served, have_moved_on, is_apart_from, no_time_has_passed }
+import ./src/scheduler {
+  Scheduler, are_served, has_served_the_first, have_moved_on, is_apart_from, no_time_has_passed,
+}
 import ./src/space { Edge, FreeSpace }
 import ./src/stream { Stream, hand_over }
 import ./src/upload { Upload, complete_is_stored }
@@ -192,6 +194,15 @@ pub unique type Volume {
   // No control books more time, or gives any up for an upload or another playback to take.
   claim every pub method except [play, stop, run_round] {
     @scheduler.promised() == (old @scheduler).promised()
+  }
+
+  // Only the staff change the reserve. However many galleries ask, the promise never grows into it.
+  claim every pub method except [set_upload_reserve] {
+    @scheduler.reserve == old @scheduler.reserve
+  }
+
+  claim every pub method {
+    @scheduler.promised() <= max((old @scheduler).promised(), @scheduler.round - @scheduler.reserve)
   }
 
   // A ready file stays just as it is until it's removed.
@@ -718,6 +729,11 @@ pub fn Volume.run_round(edit self, deliver: fn(Cue, [u8])) -> RoundReport {
         + @geometry.timing.time_for_a_sector()
       <= was.round {
     every _, file in @files { file.is_ready or file.given.size < file.layout.blocks.size }
+  }
+
+  // A reserve of a seek and two turns keeps uploads moving, unless earlier playbacks hold its time.
+  claim if @geometry.timing.time_for_a_sector() <= was.reserve <= was.round - was.promised() {
+    has_served_the_first(old @uploads, @uploads)
   }
 
   prove every _, file in @files {

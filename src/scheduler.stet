@@ -271,9 +271,13 @@ pub fn Scheduler.run_round(
     }
   }
 
+  claim if result.promised.micros() + @disk.timing.time_for_a_sector() <= @round {
+    has_served_the_first(old uploads, uploads)
+  }
+
   claim are_served(old @streams)
   claim before hand_over(_, _, _) { no_time_has_passed() }
-  claim have_moved_on(old @streams, @streams)
+  claim have_moved_on(old @streams, @streams) and @promised() <= (old self).promised()
 
   if @disk.clock > end_of_time - @round { clock_has_run_out() }
   next_round = @next_round()
@@ -509,6 +513,10 @@ fn copy_in_background(edit uploads: [Upload], edit disk: Disk, leftover: Size) {
     }
   }
 
+  claim if leftover >= disk.timing.time_for_a_sector() {
+    has_served_the_first(old uploads, uploads)
+  }
+
   deadline = disk.clock + leftover
   var leader: Size? = none
   for i in 0..uploads.size {
@@ -520,6 +528,15 @@ fn copy_in_background(edit uploads: [Upload], edit disk: Disk, leftover: Size) {
     invariant have_spared_other_files(old uploads, old disk.platter, disk.platter)
     invariant every j in 0..i {
       if uploads[j].is_waiting() { disk.clock + disk.timing.time_for_a_sector() > deadline }
+    }
+
+    // The first one that's waiting finds that none of the time has been used.
+    invariant every j in i..uploads.size { identical(uploads[j], (old uploads)[j]) }
+    invariant disk.clock == old disk.clock or any j in 0..i { (old uploads)[j].is_waiting() }
+    invariant every j in 0..i {
+      if leftover >= disk.timing.time_for_a_sector() and is_first_waiting(old uploads, j) {
+        uploads[j].written_sectors > (old uploads)[j].written_sectors
+      }
     }
 
     start = disk.clock
@@ -576,6 +593,23 @@ pub spec fn have_copied(
     })
     and (have_distinct_names(uploads) or not have_distinct_names(were))
     and have_spared_other_files(were, before, after)
+}
+
+// The upload whose turn it was has more of its sectors on the disk, or has left the queue.
+pub spec fn has_served_the_first(were: [Upload], uploads: [Upload]) -> Bool {
+  opaque
+
+  not have_distinct_names(were) or every i, was in were {
+    not is_first_waiting(were, i) or every upload in uploads {
+      upload.name != was.name or upload.written_sectors > was.written_sectors
+    }
+  }
+}
+
+spec fn is_first_waiting(uploads: [Upload], at: Int) -> Bool {
+  0 <= at < uploads.size
+    and uploads[at].is_waiting()
+    and every j in 0..at { not uploads[j].is_waiting() }
 }
 
 spec fn have_distinct_names(uploads: [Upload]) -> Bool {

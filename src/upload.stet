@@ -18,7 +18,7 @@ pub type Upload {
   // How far the ring has been filled, and how far it has been written out. Both count from the
   // start of the padded file.
   filled_bytes: Size,
-  written_sectors: Size,
+  pub readonly written_sectors: Size,
   ring: List<u8>,
 
   pub readonly given: ProofOnly<List<u8>>,  // All the bytes that it has received.
@@ -183,8 +183,18 @@ pub fn Upload.flush(edit self, edit disk: Disk, deadline: Int) {
   // It only leaves a sector waiting if there mightn't be time for it.
   claim if @is_waiting() { disk.clock + disk.timing.time_for_a_sector() > deadline }
 
+  // It takes no time if it has nothing to write. Otherwise it gets further, if there's time.
+  claim if not (old self).is_waiting() {
+    disk.clock == old disk.clock
+  } else {
+    @written_sectors > old @written_sectors
+      or old disk.clock + disk.timing.time_for_a_sector() > deadline
+  }
+
   while @is_waiting() {
     invariant @has_flushed(old self, old disk.platter, disk.platter)
+    invariant ((old self).is_waiting() and @written_sectors > old @written_sectors)
+      or (disk.clock == old disk.clock and identical(self, old self))
     decreases @file.sectors - @written_sectors
 
     run = @file.rest_of_run(@written_sectors)
