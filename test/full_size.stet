@@ -1,8 +1,8 @@
 // Times the package at a museum's size. It uploads a film and its two tracks, plays them in as many
 // galleries as are admitted, and checks the edges of every block that arrives. Then the galleries
-// loop them, while a visitor works the controls of a kiosk.
+// loop them, first while the staff upload another film, and then while a visitor works a kiosk.
 //
-// The argument is the film's length in minutes, or 5 if there's none. Each minute takes 76 MB.
+// The argument is the film's length in minutes, or 5 if there's none. Each minute takes 136 MB.
 import playback { Cue, Playback, Settings, Volume }
 import random
 
@@ -35,6 +35,41 @@ fn check_edges(cue: Cue, bytes: [u8]) {
   if bytes[0] != cue.offset % period or bytes[last] != (cue.offset + last) % period {
     panic("wrong bytes")
   }
+}
+
+// Uploads a film in a reserve of 100ms, while another gallery asks to loop before every round. It
+// returns how many rounds that took.
+fn upload_beside_the_galleries(edit volume: Volume, size: Int) -> Int {
+  volume.set_upload_reserve(100ms)
+  var shows = List<Playback>()
+  while ask_to_loop(edit volume) is some(show) { shows.push(show) }
+
+  _ = volume.run_round((_, _) => {})
+
+  bytes = List.filled(32 << 20, u8(1))
+  volume.create("premiere", size, 1_000_000)
+  var sent = 0, rounds = 0
+  while not volume.is_ready("premiere") {
+    if ask_to_loop(edit volume) is not none { panic("a gallery took the reserve") }
+    sent += volume.write("premiere", bytes.first_items(size - sent))
+    var served = 0
+    report = volume.run_round((cue, block) => {
+      check_edges(cue, block)
+      served += 1
+    })
+
+    if served != shows.size * titles.size { panic("a gallery ran dry") }
+    if report.uploading == 0s { panic("the upload stalled") }
+    rounds += 1
+  }
+
+  for show in shows { _ = volume.stop(show) }
+  volume.set_upload_reserve(0s)
+  rounds
+}
+
+fn ask_to_loop(edit volume: Volume) -> Playback? {
+  volume.play("film", ["signing", "description"], is_looping: true) catch _ { return none }
 }
 
 // Plays two laps on a full disk. Every round has to hand each gallery the next block of each file.
@@ -102,7 +137,13 @@ fn main() -> u8 {
   )
   Console.print("the longest round's reads took {longest} of 500ms")
 
+  played_out = Clock.monotonic()
+  rounds = upload_beside_the_galleries(edit volume, titles[0].rate * minutes * 60)
   ended = Clock.monotonic()
+  Console.print(
+    "another film was uploaded beside the loops in {rounds} rounds and {ended - played_out}"
+  )
+
   loop_beside_a_kiosk(edit volume, shows.size - 1, minutes * 120)
   Console.print("{shows.size - 1} looped twice beside a kiosk in {Clock.monotonic() - ended}")
   0
