@@ -46,6 +46,7 @@ fn main() {
 | `set_looping(playback, is_looping)` | Switches looping on or off, with no gap. |
 | `status(playback)` | Gives its `position`, `length`, `is_paused` and `is_looping`, or none once it has ended. |
 | `run_round(deliver)` | Passes on each stream's bytes, runs one round of simulated time while they play, and reports how the time was spent. To play in real time, call it once per round. |
+| `set_upload_reserve(reserve)`, `upload_reserve()` | Set and give the time in each round that's kept for uploads. It starts at zero, and one below zero or longer than the round fails with `:bad_reserve`. |
 | `stop(playback)`, `remove(name)` | End a playback, and delete a file or cancel its upload. |
 | `is_ready`, `is_playing`, `info`, `names`, `promised`, `free_bytes` | Say how things stand. |
 
@@ -53,12 +54,19 @@ Each control acts on a film and all its tracks. It fails with `:ended` once the 
 
 demo/main.stet shows a looping gallery beside a visitor at a kiosk, and then draws each round while galleries fill the disk and staff upload a film. Build it with `stet build demo/main.stet -o tmp/demo`, and run `tmp/demo`.
 
+## Keeping time for uploads
+Galleries that loop can book the whole round, and then no upload finishes. After `volume.set_upload_reserve(100ms)`, `play` refuses as busy any playback that would leave uploads less than that, whether or not one is waiting. The refusal's `needed` includes the reserve, and `promised` doesn't. Uploads still have any other time that isn't promised.
+
+**Reserve at least `settle + stroke + 2 * rotation`, which is 32,666µs on the desktop disk.** A write only starts if it's sure to finish, and that's enough for a sector wherever the arm is. With less, a booked disk may turn galleries away and still write nothing. More time goes to writing, up to `upload_buffer` a round for each file. On the desktop disk, a reserve of 100ms leaves room for 25 films of 1 MB/s in place of 32, and uploads another at about 10 MB a round.
+
+**Set it before the galleries fill the disk.** You can change it between any two rounds, but a running playback never loses its time. While `promised() + upload_reserve()` is more than a round, nothing new is admitted, and uploads have only what isn't promised. Loops don't end by themselves, so stop some until the two fit.
+
 ## How it works
 A file is cut into blocks of one round's data, and stored in runs of whole blocks, so a stream costs one seek a round. Demanding files fill the disk from the fast outer edge, and the others from the inner edge. A round reads every stream's next block in one sweep inward, so the time that it promises is
 
     2 strokes of the arm + for each stream: settling + a full turn + its block's transfer in its slowest zone
 
-where a transfer includes its track switches and the arm's way back over them. A playback is admitted if that fits in a round. Uploads come after the reads, and get the round less the promise.
+where a transfer includes its track switches and the arm's way back over them. A playback is admitted if that and the upload reserve fit in a round. Uploads come after the reads, and get the round less the promise.
 
 ## What's proved
 These hold on any data sheet, and after any series of calls.
@@ -66,10 +74,12 @@ These hold on any data sheet, and after any series of calls.
 - **A playback keeps its place.** Each round that it plays moves it on by a round, or from its end straight to its beginning if it's looping. All its files keep their shares until it's stopped, or plays its longest file's last block with looping off.
 - **Each control does just what it says,** and `status` reports the result. A control is refused exactly when the playback has ended or the position is bad, and then nothing changes. None changes the promise, or any other playback.
 - **What plays is what was uploaded.** The bytes that a stream is handed are the ones that `write` took for that file, at that offset, whatever else is stored or removed.
-- **A film and its tracks start together,** or else the request is refused and nothing changes. From then on they're always at the same position, and they end together. Ready files are refused only for a bad position, or if the sum above doesn't fit.
+- **A film and its tracks start together,** or else the request is refused and nothing changes. From then on they're always at the same position, and they end together. Ready files are refused only for a bad position, or if the sum above and the reserve don't fit.
 - **Uploads keep out of the promise.** The time that the disk itself counts as writing is no more than the round less the promise, and it all comes after the reads. Only `run_round` uses the disk.
 - **Uploads get the rest.** Once `write` has taken all of a file, it's ready after any round that leaves enough unpromised time unused for a seek across the disk and two turns.
-- **Running streams are left alone** by `create`, `write`, `remove` and `play`, and `stop` ends only the playback that it's given. A file can't be removed until its playback is over.
+- **No gallery takes the reserve.** The promise never grows past the round less the reserve. So once the two fit in a round, they do until the reserve is raised. Only `set_upload_reserve` changes it, and that changes nothing else. It's refused exactly when the reserve is below zero or longer than the round.
+- **A large enough reserve keeps uploads moving.** If it's at least a seek across the disk and two turns, and fits beside the promise, each round writes at least a sector of the first upload in the queue that has one waiting. That each upload gets its turn is only tested.
+- **Running streams are left alone** by `create`, `write`, `remove`, `play` and `set_upload_reserve`, and `stop` ends only the playback that it's given. A file can't be removed until its playback is over.
 - **Files never overlap,** and no free sector is lost. A file is in runs of whole blocks, in zones that can feed it, and no gap that could hold and feed one of its blocks is left nearer to its edge when it's created. A valid new file is refused only if the outermost zone is too slow for it, or the usable gaps are too small.
 - **A refusal gives a true reason,** such as a name that's missing or taken, a track that's still uploading, or a file that's playing or too fast.
 - **A stream's buffer** is at most two rounds of its data, each rounded up to a sector.
@@ -87,5 +97,6 @@ These hold on any data sheet, and after any series of calls.
 - The formulas that turn the data sheet's times into the worst case of a seek or a read, and that the disk goes at the `pace` that was asked for.
 - Which error `Volume.new` gives, and `create` for an impossible size or rate. The times in a `busy` refusal, and what `info`, `names`, `promised` and `free_bytes` report.
 - That an upload of many rounds gets to its end, that any upload does if a round is shorter than a seek and two turns, and that uploads take turns.
+- That a reserve of zero changes no answer, and that no reserve changes where a file goes.
 
-tests/museum.tests runs random days on random disks against a plain model, which says where each file must go, why a call is refused, and what each player is handed while visitors pause, jump and loop. At the end of a day, every upload has to finish and play back. tests/turns.tests checks that no upload waits for more than a round for each of the others, and test/real_time.stet that uploads don't delay a delivery by the real clock. test/full_size.stet times a full-length film: with its two tracks, 90 minutes (6.8 GB) took 4 seconds to upload and 6 to play in 12 galleries, in about as much memory as the files. It then loops it on a full disk, and checks that a kiosk's controls cost no gallery a block.
+tests/museum.tests runs random days on random disks against a plain model, which says where each file must go, why a call is refused, and what each player is handed while visitors pause, jump and loop, and the staff change the reserve. At the end of a day, every upload has to finish and play back. tests/turns.tests checks that no upload waits for more than a round for each of the others, even while galleries ask for all but the reserve, and test/real_time.stet that uploads don't delay a delivery by the real clock. test/full_size.stet times a full-length film: with its two tracks, 90 minutes (6.8 GB) took 4 seconds to upload and 6 to play in 12 galleries, in about as much memory as the files. It then loops it on a full disk, and checks that no gallery loses a block to another film's upload in the reserve, or to a kiosk's controls.
