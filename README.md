@@ -69,34 +69,39 @@ A file is cut into blocks of one round's data, and stored in runs of whole block
 where a transfer includes its track switches and the arm's way back over them. A playback is admitted if that and the upload reserve fit in a round. Uploads come after the reads, and get the round less the promise.
 
 ## What's proved
-These hold on any data sheet, and after any series of calls.
-- **No stream runs dry.** No round is overbooked or ends late. A playback only waits while it's paused, and for one round after a start or a jump. Every other round hands it the block at its position from each file that reaches that far, once, before it reads or writes anything. Nothing else is handed over. A block starts within a byte of the position, just where the block before it ends, and lasts for its round at the file's rate, unless the file ends first.
+These hold on any data sheet, and after any series of calls. The next two sections say what they leave out.
+- **No stream runs dry.** No round is overbooked or ends late. A playback only waits while it's paused, and for one round after a start or a jump. In all other rounds, it's handed one block from each of its files that haven't ended, before the disk reads or writes anything. Nothing else is handed over.
+- **Blocks join up.** Each starts within a byte of the playback's position, just where the file's previous block ends. It lasts for its round at the file's rate, unless the file ends first.
 - **A playback keeps its place.** Each round that it plays moves it on by a round, or from its end straight to its beginning if it's looping. All its files keep their shares until it's stopped, or plays its longest file's last block with looping off.
 - **Each control does just what it says,** and `status` reports the result. A control is refused exactly when the playback has ended or the position is bad, and then nothing changes. None changes the promise, or any other playback.
 - **What plays is what was uploaded.** The bytes that a stream is handed are the ones that `write` took for that file, at that offset, whatever else is stored or removed.
-- **A film and its tracks start together,** or else the request is refused and nothing changes. From then on they're always at the same position, and they end together. Ready files are refused only for a bad position, or if the sum above and the reserve don't fit.
-- **Uploads keep out of the promise.** The time that the disk itself counts as writing is no more than the round less the promise, and it all comes after the reads. Only `run_round` uses the disk.
-- **Uploads get the rest.** Once `write` has taken all of a file, it's ready after any round that leaves enough unpromised time unused for a seek across the disk and two turns.
-- **No gallery takes the reserve.** The promise never grows past the round less the reserve. So once the two fit in a round, they do until the reserve is raised. Only `set_upload_reserve` changes it, and that changes nothing else. It's refused exactly when the reserve is below zero or longer than the round.
-- **A large enough reserve keeps uploads moving.** If it's at least a seek across the disk and two turns, and fits beside the promise, each round writes at least a sector of the first upload in the queue that has one waiting. That each upload gets its turn is only tested.
+- **A film and its tracks start together,** or else the request is refused and nothing changes. From then on they're always at the same position, and they end together. Ready files are refused only for a bad position, or if the promise with them, plus the reserve, doesn't fit in a round.
+- **Uploads keep out of the promise.** The disk spends no more than the unpromised time on writing, and only after the round's reads. Only `run_round` uses the disk.
+- **Uploads get the rest.** Once `write` has taken all of a file, a round only leaves it unfinished if too little unpromised time remains to be sure of another write. That's less than `settle + stroke + 2 * rotation`.
+- **No gallery takes the reserve.** The promise never grows into it. So once the promise and the reserve fit in a round, they keep fitting until the reserve is raised. A reserve that's raised takes no time back from running playbacks.
+- **Only `set_upload_reserve` changes the reserve,** and it changes nothing else. The call is refused exactly when the reserve is below zero or longer than the round.
+- **A large enough reserve keeps uploads moving.** It has to be at least `settle + stroke + 2 * rotation`, and fit in a round with the promise. Then each round writes at least a sector of the first upload in the queue that has a sector waiting. That each upload gets its turn is only tested.
 - **Running streams are left alone** by `create`, `write`, `remove`, `play` and `set_upload_reserve`, and `stop` ends only the playback that it's given. A file can't be removed until its playback is over.
-- **Files never overlap,** and no free sector is lost. A file is in runs of whole blocks, in zones that can feed it, and no gap that could hold and feed one of its blocks is left nearer to its edge when it's created. A valid new file is refused only if the outermost zone is too slow for it, or the usable gaps are too small.
+- **Files never overlap,** and no free sector is lost.
+- **A file is placed by its rate.** It's in runs of whole blocks, in zones that are fast enough to play it alone. A demanding file gets the outermost gaps that can hold and feed a block, and any other file the innermost. A valid new file is refused only if the outermost zone is too slow for it, or such gaps can't hold all of it.
 - **A refusal gives a true reason,** such as a name that's missing or taken, a track that's still uploading, or a file that's playing or too fast.
 - **A stream's buffer** is at most two rounds of its data, each rounded up to a sector.
 - **The simulated disk** has its data sheet's zones and times, with the longest tracks outermost. It never takes longer than its stated timing, and reads back what was written. A data sheet and settings are accepted exactly when they're within the limits in NOTES.md, and a round has time to read a sector.
 - **No index, sum or division in the package can panic, and every loop ends.**
 
 ## Where the proofs stop
-- The package panics on purpose at two limits: 2^56 playbacks, and 146,000 years of simulated time. `stet add` counts three calls of `panic`, and lists a loop that only the claims show to end. The proofs don't cover running out of memory, a panic in Stet's own libraries, or one in your `deliver`.
+- **The proofs pass in this project, but not yet in a program that imports it.** If yours calls `run_round`, `stet build` works, but `stet prove` and `stet release` stop at a claim in src/scheduler.stet. See bug 1 in REVIEWS.md.
+- The package panics on purpose at two limits: 2^56 playbacks, and 146,000 years of simulated time. `stet add` counts three calls of `panic`, and also a guard and a loop that only the claims show to be safe. The proofs don't cover running out of memory, a panic in Stet's own libraries, or one in your `deliver`.
 - A claim can't name the calls of a closure. So deliveries are proved as far as `hand_over`, a one-line function that calls `deliver`. That it does, and that nothing else does, is only tested.
-- The claims about a round are proved here for this project's closures, and `stet prove` puts the same limit on most of the others. `stet add` also runs the proofs that rule out panics, which takes about a minute the first time.
-- The proofs use the code's own formulas for the worst case of a seek or a read.
+- Most claims are proved only for the closures and arguments that this project passes, such as its own `deliver`s. `stet add` also runs the proofs that rule out panics, which takes about a minute the first time.
+- The proofs about time and placement use the code's own formulas for the worst case of a seek or a read, and its own record of which zone a sector is in.
 - Time in the proofs is the simulated disk's. In real time, it's up to you to call `run_round` once a round, and to keep `deliver` quick.
 
 ## What's only tested
-- The formulas that turn the data sheet's times into the worst case of a seek or a read, and that the disk goes at the `pace` that was asked for.
+- That the worst-case formulas and each sector's zone match the data sheet, and that the disk goes at the `pace` that was asked for.
 - Which error `Volume.new` gives, and `create` for an impossible size or rate. The times in a `busy` refusal, and what `info`, `names`, `promised` and `free_bytes` report.
-- That an upload of many rounds gets to its end, that any upload does if a round is shorter than a seek and two turns, and that uploads take turns.
+- How fast an upload goes, beyond a sector a round, and that uploads take turns.
+- That an upload of many rounds gets to its end, and that any upload does if a round is shorter than `settle + stroke + 2 * rotation`.
 - That a reserve of zero changes no answer, and that no reserve changes where a file goes.
 
 tests/museum.tests runs random days on random disks against a plain model, which says where each file must go, why a call is refused, and what each player is handed while visitors pause, jump and loop, and the staff change the reserve. At the end of a day, every upload has to finish and play back. tests/turns.tests checks that no upload waits for more than a round for each of the others, even while galleries ask for all but the reserve, and test/real_time.stet that uploads don't delay a delivery by the real clock. test/full_size.stet times a full-length film: with its two tracks, 90 minutes (6.8 GB) took 4 seconds to upload and 6 to play in 12 galleries, in about as much memory as the files. It then loops it on a full disk, and checks that no gallery loses a block to another film's upload in the reserve, or to a kiosk's controls.
