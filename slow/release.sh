@@ -44,4 +44,45 @@ END
 sed 's|^import playback|import museum/playback|' "$package/demo/main.stet" | release "the demo"
 grep -F "10 galleries played 195,960,000 bytes." "$scratch/printed"
 
+# A release proves the claims of the calls that a program makes, and those of a round again for each
+# `deliver`. So this one makes every call, with deliveries that are kept, and one that waits.
+release "a program that makes every call" <<END
+import tasks
+import museum/playback { Settings, Volume }
+
+fn main() {
+  var volume = Volume.new(playback.desktop_disk(), Settings { round: 100ms, pace: :worst })
+  volume.set_upload_reserve(40ms)
+  volume.create("chime", 6, 20)
+  _ = volume.write("chime", "abcdef")
+  var played = List<u8>()
+  while not volume.is_ready("chime") {
+    _ = volume.run_round((_, bytes) => played.extend(bytes))
+  }
+
+  show = volume.play("chime", is_looping: true)
+  volume.pause(show)
+  volume.jump(show, 100ms)
+  volume.resume(show)
+  volume.set_looping(show, false)
+  Console.print("{volume.promised()} and {volume.upload_reserve()} of each round are taken")
+  while volume.is_playing(show) {
+    if volume.status(show) is some(status) { Console.print("at {status.position}") }
+    _ = volume.run_round((_, bytes) => {
+      played.extend(bytes)
+      _ = tasks.sleep(1ms)
+    })
+  }
+
+  if volume.info("chime") is some(info) { Console.print("it has {info.size} bytes") }
+  _ = volume.stop(show)
+  for name in volume.names() { volume.remove(name) }
+  Console.print("played {played.utf8_lossy()}, and left {volume.free_bytes()} bytes free")
+}
+END
+grep -F "played cdef, and left 301465600000 bytes free" "$scratch/printed"
+for call in $(sed -n 's/^pub fn Volume\(\.[a-z_]*(\).*/\1/p' "$package/playback.stet"); do
+  grep -qF "$call" src/main.stet || { echo "That program has to call Volume$call) too."; exit 1; }
+done
+
 echo "Each program was released."
