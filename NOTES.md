@@ -15,6 +15,7 @@
 9. No refusal changes anything.
 10. With a large enough reserve, my upload keeps moving, however many galleries ask to play. Only playbacks that were admitted before the reserve was raised can hold any of its time (question 1).
 11. With a reserve of zero, every answer is the one that a volume without a reserve would give.
+12. A program that uses the package as README.md shows can be released.
 
 ## Other rules
 - The disk and its list of files are in memory only, and don't outlast the program.

@@ -90,7 +90,6 @@ These hold on any data sheet, and after any series of calls. The next two sectio
 - **No index, sum or division in the package can panic, and every loop ends.**
 
 ## Where the proofs stop
-- **The proofs pass in this project, but not yet in a program that imports it.** If yours calls `run_round`, `stet build` works, but `stet prove` and `stet release` stop at a claim in src/scheduler.stet. See bug 1 in REVIEWS.md.
 - The package panics on purpose at two limits: 2^56 playbacks, and 146,000 years of simulated time. `stet add` counts three calls of `panic`, and also a guard and a loop that only the claims show to be safe. The proofs don't cover running out of memory, a panic in Stet's own libraries, or one in your `deliver`.
 - A claim can't name the calls of a closure. So deliveries are proved as far as `hand_over`, a one-line function that calls `deliver`. That it does, and that nothing else does, is only tested.
 - Most claims are proved only for the closures and arguments that this project passes, such as its own `deliver`s. `stet add` also runs the proofs that rule out panics, which takes about a minute the first time.
@@ -105,3 +104,5 @@ These hold on any data sheet, and after any series of calls. The next two sectio
 - That a reserve of zero changes no answer, and that no reserve changes where a file goes.
 
 tests/museum.tests runs random days on random disks against a plain model, which says where each file must go, why a call is refused, and what each player is handed while visitors pause, jump and loop, and the staff change the reserve. At the end of a day, every upload has to finish and play back. tests/turns.tests checks that no upload waits for more than a round for each of the others, even while galleries ask for all but the reserve, and test/real_time.stet that uploads don't delay a delivery by the real clock. test/full_size.stet times a full-length film: with its two tracks, 90 minutes (6.8 GB) took 4 seconds to upload and 6 to play in 12 galleries, in about as much memory as the files. It then loops it on a full disk, and checks that no gallery loses a block to another film's upload in the reserve, or to a kiosk's controls.
+
+slow/release.sh adds the package to a new project, and releases the example above, the demo and a program that makes every call. A user's release has to find the proofs without proofs/found, so run it after any change to the code or a claim. It takes a few minutes, and isn't part of the gate.

@@ -562,6 +562,16 @@ fn send_to_back(edit uploads: [Upload], at: Size) {
   claim if have_distinct_names(old uploads) { have_distinct_names(uploads) }
 
   uploads[at..].rotate_left(1)
+
+  // These say where each one went. Without them, the search can run out in an importer's release.
+  spec last = uploads.size - 1
+  prove every i, before in old uploads {
+    identical(before, uploads[if i < at { i } else if i == at { last } else { i - 1 }])
+  }
+
+  prove every i, after in uploads {
+    identical(after, (old uploads)[if i < at { i } else if i == last { at } else { i + 1 }])
+  }
 }
 
 // Each upload has room of its own on this disk, and what it has written is still there.
