@@ -7,10 +7,10 @@ Add it to a project with `stet add PATH museum/playback`, where PATH is this fol
 import museum/playback { Volume }
 
 fn upload(edit volume: Volume, name: Str, bytes: [u8], rate: Int) {
-  volume.create(name, bytes.size, rate)  // The rate is in bytes a second.
+  id = volume.create(name, bytes.size, rate)  // The rate is in bytes a second.
   var sent = 0
   while not volume.is_ready(name) {
-    sent += volume.write(name, bytes[sent..])
+    sent += volume.write(id, bytes[sent..])
 
     // Nothing is playing yet. Once something is, every round has bytes that need passing on.
     _ = volume.run_round((_, _) => {})

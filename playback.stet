@@ -24,6 +24,10 @@ import ./src/upload { Upload, complete_is_stored }
 // A film and its tracks. It means nothing to any volume but the one whose `play` returned it.
 pub type Playback = stream.Playback
 
+// Stands for one upload, and never for a later one of the same name. It means nothing to any volume
+// but the one whose `create` returned it.
+pub type UploadId { name: Text, number: Size }
+
 pub type DiskModel = geometry.DiskModel
 pub type ZoneModel = geometry.ZoneModel
 pub type BadModel = geometry.BadModel
@@ -82,6 +86,7 @@ pub table FileError | message: Str {
   too_fast          | "no part of the disk is fast enough for that rate"
   no_space          | "there's not enough room in runs that are long and fast enough for that rate"
   not_found         | "no file has that name"
+  canceled          | "the upload was canceled, since its file was removed"
   too_many_bytes    | "that's more than the file's declared size"
   in_use            | "the file is playing"
 }
@@ -141,6 +146,7 @@ pub data PlaybackStatus {
 }
 
 type File {
+  number: Size,  // How many files were created before it.
   layout: Frozen<Layout>,
   is_ready: Bool,
   given: ProofOnly<List<u8>>,  // All the bytes that `write` has taken for it.
@@ -152,6 +158,7 @@ pub unique type Volume {
   geometry: Geometry,
   space: FreeSpace,
   files: Map<Text, File>,
+  files_created: Size,
   uploads: List<Upload>,  // In the order of their turns.
   scheduler: Scheduler,
 }
@@ -174,6 +181,14 @@ pub unique type Volume {
   claim are_stored(@files, @scheduler.disk.platter)
   claim are_uploading(@uploads, @files)
   claim every upload in @uploads { upload.is_saved_on(@scheduler.disk.platter) }
+
+  // An upload that's canceled stays canceled, whatever is created later.
+  claim every _, file in @files { file.number < @files_created }
+  claim every pub method {
+    every id: UploadId {
+      if (old self).is_canceled(id) { @is_canceled(id) }
+    }
+  }
 
   // Each stream plays a ready file.
   claim every each in @scheduler.streams { has_ready(@files, each.file) }
@@ -211,6 +226,15 @@ pub unique type Volume {
       if file.is_ready { identical(@files.get(title), some(file)) }
     }
   }
+
+// The file that was created for this upload is still there.
+spec fn Volume.has_file_of(self, id: UploadId) -> Bool {
+  @files.get(id.name) is some(file) and file.number == id.number
+}
+
+spec fn Volume.is_canceled(self, id: UploadId) -> Bool {
+  id.number < @files_created and not @has_file_of(id)
+}
 
 spec fn differ_only_at(name: Str, before: Map<Text, File>, after: Map<Text, File>) -> Bool {
   every other: Text {
@@ -278,15 +302,16 @@ pub fn Volume.new(model: DiskModel, settings: Settings = Settings {}) -> Volume 
     space: FreeSpace.new(shape.zones),
     geometry: shape,
     files: Map(),
+    files_created: 0,
     uploads: [],
     scheduler: Scheduler.new(timing, settings.pace, round),
   }
 }
 
-// Sets aside room for a file of `size` bytes that plays at `rate` bytes a second. Give it its bytes
-// with `write`.
-pub fn Volume.create(edit self, name: Str, size: Int, rate: Int) fails FileError {
-  claim if fails { identical(self, old self) }
+// Sets aside room for a file of `size` bytes that plays at `rate` bytes a second. To send its
+// bytes, pass the result to `write`.
+pub fn Volume.create(edit self, name: Str, size: Int, rate: Int) -> UploadId fails FileError {
+  claim if fails { identical(self, old self) } else { result.name == name and @has_file_of(result) }
   claim differ_only_at(name, old @files, @files)
 
   // A demanding file gets the outermost room that could feed it, and any other the innermost.
@@ -342,23 +367,32 @@ pub fn Volume.create(edit self, name: Str, size: Int, rate: Int) fails FileError
     }
   }
 
-  file = File { layout: Frozen.of(placed), is_ready: false, given: proof_only([]) }
+  number = @files_created
+  @files_created = Size.of(number + 1) else panic("the volume has created 2^56 files")
+  file = File { number, layout: Frozen.of(placed), is_ready: false, given: proof_only([]) }
   @uploads.push(Upload.new(name, file.layout, @settings.upload_buffer))
   @files[name] = file
   prove every each in @scheduler.streams { has_ready(@files, each.file) } by {
     stays_ready(old @files, @files, name, each.file)
   }
+
+  UploadId { name, number }
 }
 
 // Adds a file's next bytes, as many as its upload buffer has room for, and returns how many that
 // was. Offer the rest again after a round. The file is ready once a round has written the last.
-pub fn Volume.write(edit self, name: Str, bytes: [u8]) -> Size fails FileError {
+//
+// Once the file is removed, every write fails as canceled, even if its name is in use again.
+pub fn Volume.write(edit self, id: UploadId, bytes: [u8]) -> Size fails FileError {
+  spec name = id.name
+
   claim never panics
   claim succeeds
-    == ((old @files).get(name) is some(was)
+    == ((old self).has_file_of(id)
+      and (old @files).get(name) is some(was)
       and was.given.size + bytes.size <= was.layout.blocks.size)
   claim if fails {
-    if @files.has(name) { fails :too_many_bytes } else { fails :not_found }
+    if @has_file_of(id) { fails :too_many_bytes } else { fails :canceled }
   }
 
   claim if fails { identical(self, old self) }
@@ -366,6 +400,7 @@ pub fn Volume.write(edit self, name: Str, bytes: [u8]) -> Size fails FileError {
   claim if succeeds {
     (old @files).get(name) is some(was)
       and @files.get(name) is some(now)
+      and now.number == was.number
       and identical(now.layout, was.layout)
       and result <= bytes.size
       and now.given == was.given + bytes[..result]
@@ -376,8 +411,8 @@ pub fn Volume.write(edit self, name: Str, bytes: [u8]) -> Size fails FileError {
     any each in @uploads { each.name == name and each.is_waiting() }
   }
 
-  edit file = @files.get(name) else fail :not_found
-  edit upload = @uploads.first_where(each => each.name == name) else {
+  edit file = @files.get(id.name) else fail :not_found
+  edit upload = @uploads.first_where(each => each.name == id.name) else {
     if bytes.is_empty() { return 0 }
     fail :too_many_bytes
   }
@@ -388,7 +423,7 @@ pub fn Volume.write(edit self, name: Str, bytes: [u8]) -> Size fails FileError {
   taken
 }
 
-// Deletes a file, or gives up on its upload.
+// Deletes a file, ready or not, and cancels its upload.
 pub fn Volume.remove(edit self, name: Str) fails FileError {
   claim succeeds
     == ((old @files).get(name) is some(was)
@@ -399,6 +434,9 @@ pub fn Volume.remove(edit self, name: Str) fails FileError {
 
   claim if fails { identical(self, old self) } else { not @files.has(name) }
   claim differ_only_at(name, old @files, @files)
+  claim every id: UploadId {
+    if succeeds and id.name == name and (old self).has_file_of(id) { @is_canceled(id) }
+  }
 
   prove if @files.get(name) is some(named) {
     every each in @scheduler.streams {
@@ -720,6 +758,7 @@ pub fn Volume.run_round(edit self, deliver: fn(Cue, [u8])) -> RoundReport {
   claim every name, _ in @files { (old @files).has(name) }
   claim every name, before in old @files {
     @files.get(name) is some(file)
+      and file.number == before.number
       and identical(file.layout, before.layout)
       and file.given == before.given
   }
@@ -791,9 +830,7 @@ fn finish_uploads(edit uploads: List<Upload>, edit files: Map<Text, File>) {
   for i, upload in uploads {
     invariant are_marked(old files, files, uploads[..i])
 
-    if upload.is_complete() {
-      files[upload.name] = File { layout: upload.file, is_ready: true, given: upload.given }
-    }
+    if upload.is_complete() { files[upload.name].is_ready = true }
   }
 
   uploads.retain(upload => not upload.is_complete())
@@ -806,6 +843,7 @@ spec fn are_marked(before: Map<Text, File>, after: Map<Text, File>, uploads: [Up
     and (every name, _ in before { after.has(name) })
     and every name, file in after {
       before.get(name) is some(was)
+        and file.number == was.number
         and identical(file.layout, was.layout)
         and file.given == was.given
         and file.is_ready

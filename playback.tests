@@ -10,10 +10,10 @@ fn Volume.pass_round(edit self) -> RoundReport {
 }
 
 fn Volume.store(edit self, name: Str, bytes: [u8], rate: Int) {
-  @create(name, bytes.size, rate)
+  upload = @create(name, bytes.size, rate)
   var sent = 0
   while not @is_ready(name) {
-    sent += @write(name, bytes[sent..])
+    sent += @write(upload, bytes[sent..])
     _ = @pass_round()
   }
 }
@@ -30,15 +30,15 @@ test "the disk goes at the pace that the settings give" {
   // A write of sector 0 takes 100us. At worst, it first settles and waits for a whole turn.
   (pace, time) = each((Pace.typical, 100us), (Pace.worst, 12_100us))
   var volume = small_volume(pace)
-  volume.create("film", 1, 100_000)
-  _ = volume.write("film", "a")
+  film = volume.create("film", 1, 100_000)
+  _ = volume.write(film, "a")
   expect volume.pass_round().uploading == time
 }
 
 test "demanding files go outside and the others inside, whichever comes first" {
   var volume = small_volume()
-  volume.create("audio", 10_240, 5120)
-  volume.create("film", 1_024_000, 1_024_000)
+  _ = volume.create("audio", 10_240, 5120)
+  _ = volume.create("film", 1_024_000, 1_024_000)
   expect volume.names() == ["audio", "film"]
   expect volume.info("audio")?.runs == [Extent { zone: 2, first_sector: 5980, sectors: 20 }]
   expect volume.info("film") == FileInfo {
@@ -53,14 +53,14 @@ test "demanding files go outside and the others inside, whichever comes first" {
 
 test "the demanding rate itself counts as demanding" {
   var volume = small_volume()
-  volume.create("under", 1, 99_999)
-  volume.create("at", 1, 100_000)
+  _ = volume.create("under", 1, 99_999)
+  _ = volume.create("at", 1, 100_000)
   expect volume.info("under")?.runs[0].zone == 2 and volume.info("at")?.runs[0].zone == 0
 }
 
 test "a file that can't be stored takes no room" {
   var volume = small_volume()
-  volume.create("audio", 512, 5120)
+  _ = volume.create("audio", 512, 5120)
   expect volume.create("audio", 512, 5120) fails :name_taken
   expect volume.create("film", each(0, -1), 5120) fails :bad_size
   expect volume.create("film", 512, each(0, -1)) fails :bad_rate
@@ -72,22 +72,23 @@ test "a file that can't be stored takes no room" {
 
 test "a file is ready once a round has written its last byte" {
   var volume = small_volume()
-  volume.create("audio", 3, 5120)
-  expect volume.write("audio", "ab") == 2
+  audio = volume.create("audio", 3, 5120)
+  expect volume.write(audio, "ab") == 2
   _ = volume.pass_round()
-  expect volume.write("audio", "cd") fails :too_many_bytes
-  expect volume.write("audio", "c") == 1 and not volume.is_ready("audio")
+  expect volume.write(audio, "cd") fails :too_many_bytes
+  expect volume.write(audio, "c") == 1 and not volume.is_ready("audio")
   _ = volume.pass_round()
-  expect volume.is_ready("audio") and volume.write("audio", "") == 0
-  expect volume.write("audio", "d") fails :too_many_bytes
-  expect volume.write("film", "d") fails :not_found
+  expect volume.is_ready("audio") and volume.write(audio, "") == 0
+  expect volume.write(audio, "d") fails :too_many_bytes
+  volume.remove("audio")
+  expect volume.write(audio, "d") fails :canceled
 }
 
 test "removing a file or an unfinished upload frees its room" {
   var volume = small_volume()
   volume.store("film", contents(50_000, 0), 200_000)
-  volume.create("audio", 1000, 5120)
-  _ = volume.write("audio", contents(1000, 0))
+  audio = volume.create("audio", 1000, 5120)
+  _ = volume.write(audio, contents(1000, 0))
   volume.remove("film")
   volume.remove("audio")
   expect volume.pass_round().uploading == 0s
@@ -116,7 +117,7 @@ test "a film and its tracks play back what was uploaded" {
 test "a film doesn't start without one of its tracks" {
   var volume = small_volume()
   volume.store("film", contents(200_000, 0), 1_024_000)
-  volume.create("audio", 1000, 5120)
+  _ = volume.create("audio", 1000, 5120)
   expect volume.play("film", ["film", "signing"]) fails :not_found("signing")
   expect volume.play("film", ["audio"]) fails :still_uploading("audio")
   expect volume.play("film", ["film", "film"]) fails :busy(Busy { needed: 108_300us, round: 100ms })
@@ -154,8 +155,8 @@ test "the largest disk can be one file" {
   }
 
   var volume = Volume.new(model, Settings { round: 1s, upload_buffer: 4096 })
-  volume.create("archive", 1 << 49, 1 << 20)
-  expect volume.free_bytes() == 0 and volume.write("archive", contents(5000, 0)) == 4096
+  archive = volume.create("archive", 1 << 49, 1 << 20)
+  expect volume.free_bytes() == 0 and volume.write(archive, contents(5000, 0)) == 4096
   expect volume.pass_round().uploading > 0s
   volume.remove("archive")
 
@@ -199,10 +200,10 @@ test "a file is stored and played in the shortest round that its disk allows" (
 
   // It has three blocks, and each round writes at least one.
   bytes = contents(1400, 0)
-  volume.create("audio", bytes.size, rate)
+  audio = volume.create("audio", bytes.size, rate)
   var sent = 0
   for _ in 0..3 {
-    sent += volume.write("audio", bytes[sent..])
+    sent += volume.write(audio, bytes[sent..])
     _ = volume.pass_round()
   }
 
@@ -214,13 +215,13 @@ test "a file is stored and played in the shortest round that its disk allows" (
 
 test "files that haven't been given bytes yet don't hold up a short upload" {
   var volume = small_volume()
-  volume.create("film", 1_400_000, 102_400)
-  volume.create("audio", 1000, 5120)
-  for i in 0..10 { volume.create("later {i}", 1000, 5120) }
+  film = volume.create("film", 1_400_000, 102_400)
+  audio = volume.create("audio", 1000, 5120)
+  for i in 0..10 { _ = volume.create("later {i}", 1000, 5120) }
   for _ in 0..each(0..12) { _ = volume.pass_round() }
 
-  _ = volume.write("film", contents(1_400_000, 0))
-  _ = volume.write("audio", contents(1000, 1))
+  _ = volume.write(film, contents(1_400_000, 0))
+  _ = volume.write(audio, contents(1000, 1))
   for _ in 0..2 { _ = volume.pass_round() }
   expect volume.is_ready("audio") and not volume.is_ready("film")
 }
@@ -228,12 +229,12 @@ test "files that haven't been given bytes yet don't hold up a short upload" {
 test "uploads take turns in the gaps between showings of a clip" {
   var volume = small_volume()
   volume.store("clip", contents(2 * 700 * 512, 0), 700 * 5120)
-  volume.create("film", 1_000_000, 102_400)
-  volume.create("audio", 1000, 5120)
+  film = volume.create("film", 1_000_000, 102_400)
+  audio = volume.create("audio", 1000, 5120)
   for _ in 0..each(0, 1) { _ = volume.pass_round() }
 
-  _ = volume.write("film", contents(1_000_000, 1))
-  _ = volume.write("audio", contents(1000, 2))
+  _ = volume.write(film, contents(1_000_000, 1))
+  _ = volume.write(audio, contents(1000, 2))
 
   // The clip has three rounds in every four to itself.
   for _ in 0..2 {

@@ -8,10 +8,10 @@ const tracks: List<Text> = ["whales.signing", "whales.description"]
 
 fn store(edit volume: Volume, name: Str, rate: Int) {
   bytes = List.filled(rate * seconds, u8(1))
-  volume.create(name, bytes.size, rate)
+  upload = volume.create(name, bytes.size, rate)
   var sent = 0
   while not volume.is_ready(name) {
-    sent += volume.write(name, bytes[sent..])
+    sent += volume.write(upload, bytes[sent..])
 
     // Nothing is playing yet. Once something is, every round has bytes that need passing on.
     _ = volume.run_round((_, _) => {})
@@ -83,8 +83,8 @@ fn loop_beside_a_kiosk(edit volume: Volume) {
 }
 
 fn fill_the_galleries(edit volume: Volume) {
-  upload = List.filled(120_000_000, u8(2))
-  volume.create("comets.film", upload.size, 3_000_000)
+  comets = List.filled(120_000_000, u8(2))
+  upload = volume.create("comets.film", comets.size, 3_000_000)
   Console.print("\n# reading   - promised but not needed   u uploading")
 
   var shows = List<Playback>(), sent = 0, played = 0, round = 0
@@ -100,7 +100,7 @@ fn fill_the_galleries(edit volume: Volume) {
       }
     }
 
-    if not volume.is_ready("comets.film") { sent += volume.write("comets.film", upload[sent..]) }
+    if not volume.is_ready("comets.film") { sent += volume.write(upload, comets[sent..]) }
     report = volume.run_round((_, bytes) => { played += bytes.size })
     Console.print("{bar(report)}{news}")
   }

@@ -53,8 +53,8 @@ import museum/playback { Settings, Volume }
 fn main() {
   var volume = Volume.new(playback.desktop_disk(), Settings { round: 100ms, pace: :worst })
   volume.set_upload_reserve(40ms)
-  volume.create("chime", 6, 20)
-  _ = volume.write("chime", "abcdef")
+  upload = volume.create("chime", 6, 20)
+  _ = volume.write(upload, "abcdef")
   var played = List<u8>()
   while not volume.is_ready("chime") {
     _ = volume.run_round((_, bytes) => played.extend(bytes))

@@ -19,10 +19,10 @@ const period = 251
 
 fn store(edit volume: Volume, title: Title, size: Int) {
   pattern = List.filled_by(period + (1 << 20), at => u8(at % period))
-  volume.create(title.name, size, title.rate)
+  upload = volume.create(title.name, size, title.rate)
   var sent = 0
   while not volume.is_ready(title.name) {
-    taken = volume.write(title.name, pattern[sent % period..].first_items(size - sent))
+    taken = volume.write(upload, pattern[sent % period..].first_items(size - sent))
     sent += taken
     if taken == 0 {
       _ = volume.run_round((_, _) => {})
@@ -47,11 +47,11 @@ fn upload_beside_the_galleries(edit volume: Volume, size: Int) -> Int {
   _ = volume.run_round((_, _) => {})
 
   bytes = List.filled(32 << 20, u8(1))
-  volume.create("premiere", size, 1_000_000)
+  upload = volume.create("premiere", size, 1_000_000)
   var sent = 0, rounds = 0
   while not volume.is_ready("premiere") {
     if ask_to_loop(edit volume) is not none { panic("a gallery took the reserve") }
-    sent += volume.write("premiere", bytes.first_items(size - sent))
+    sent += volume.write(upload, bytes.first_items(size - sent))
     var served = 0
     report = volume.run_round((cue, block) => {
       check_edges(cue, block)

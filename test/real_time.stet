@@ -7,18 +7,18 @@ const rounds = 9
 fn main() -> u8 {
   var volume = Volume.new(playback.desktop_disk())
   bytes = List.filled(16_000_000, u8(1))
-  volume.create("film", bytes.size, 1_000_000)
-  _ = volume.write("film", bytes)
+  film = volume.create("film", bytes.size, 1_000_000)
+  _ = volume.write(film, bytes)
   _ = volume.run_round((_, _) => {})
   _ = volume.play("film")
   _ = volume.run_round((_, _) => {})
 
-  uploads = ["comets", "corals", "caves", "clouds"]
-  for name in uploads { volume.create(name, rounds * bytes.size, 1_000_000) }
+  names = ["comets", "corals", "caves", "clouds"]
+  uploads = names.map(name => volume.create(name, rounds * bytes.size, 1_000_000))
 
   var late = 0
   for _ in 0..rounds {
-    for name in uploads { _ = volume.write(name, bytes) }
+    for upload in uploads { _ = volume.write(upload, bytes) }
     start = Clock.monotonic()
     var waits = List<Duration>()
     _ = volume.run_round((_, _) => waits.push(Clock.monotonic() - start))

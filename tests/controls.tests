@@ -22,8 +22,8 @@ fn stocked_volume(pace: Pace = :typical) -> Volume {
 }
 
 fn store(edit volume: Volume, name: Str, size: Size, rate: Int) {
-  volume.create(name, size, rate)
-  expect volume.write(name, List.filled(size, u8(1))) == size
+  upload = volume.create(name, size, rate)
+  expect volume.write(upload, List.filled(size, u8(1))) == size
   _ = run(edit volume, 1)
 }
 
@@ -67,7 +67,7 @@ test "a track that's longer than its film sets the length" {
 
 test "a missing or unfinished file is reported before a bad position" {
   var volume = stocked_volume()
-  volume.create("audio", 1000, 1000)
+  _ = volume.create("audio", 1000, 1000)
   position = each(2s, -1ms, -1us, (1 << 60) * 1us, -(1 << 60) * 1us)
   expect volume.play("film", ["signing"], position) fails :bad_position
   expect volume.play("film", ["signing", "captions"], position) fails :not_found("captions")

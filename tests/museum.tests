@@ -2,14 +2,22 @@
 // that's written from the spec and the data sheet judges every answer.
 
 import playback {
-  Busy, Cue, DiskModel, FileInfo, Pace, Playback, PlaybackStatus, Settings, Volume, ZoneModel,
+  Busy, Cue, DiskModel, FileInfo, Pace, Playback, PlaybackStatus, Settings, UploadId, Volume,
+  ZoneModel,
 }
 import random { Rng }
 
 const demanding_rate = 40_000
 
 // `sectors` are the ones that it has on the disk, in ascending order.
-data Title { bytes: List<u8>, rate: Int, sectors: List<Int>, sent: Int = 0, is_ready: Bool = false }
+data Title {
+  upload: UploadId,
+  bytes: List<u8>,
+  rate: Int,
+  sectors: List<Int>,
+  sent: Int = 0,
+  is_ready: Bool = false,
+}
 
 // A film and its tracks. Its position and its length are in microseconds.
 data Show {
@@ -29,6 +37,7 @@ type Museum {
   volume: Volume,
   used: List<Bool>,  // For each sector.
   titles: Map<Text, Title> = Map(),
+  canceled: List<UploadId> = [],
   shows: List<Show> = [],
   ended: List<Playback> = [],
   had_time_to_spare: Bool = true,  // In the last round.
@@ -149,12 +158,12 @@ fn Museum.create(edit self, name: Str, edit rng: Rng) {
     expect @volume.create(name, size, rate) fails :too_fast
     @too_fast += 1
   } else if @find_room(size, rate) is some(sectors) {
-    @volume.create(name, size, rate)
+    upload = @volume.create(name, size, rate)
     @check_place(name, sectors)
     for sector in sectors { @used[sector] = true }
     seed = rng.below(251)
     bytes = List.filled_by(size, at => u8((at + at / 251 + seed) % 251))
-    @titles[name] = Title { bytes, rate, sectors }
+    @titles[name] = Title { upload, bytes, rate, sectors }
   } else {
     expect @volume.create(name, size, rate) fails :no_space
     @no_space += 1
@@ -187,6 +196,7 @@ fn Museum.remove(edit self, name: Str) {
     @volume.remove(name)
     title = @titles.swap_remove(name) else panic("it's a key")
     for sector in title.sectors { @used[sector] = false }
+    @canceled.push(title.upload)
   }
 }
 
@@ -300,12 +310,16 @@ fn Museum.set_reserve(edit self, edit rng: Rng) {
   if @worst_case(@playing()) + reserve > @round { @raised_past_the_promise += 1 }
 }
 
-// Offers each upload up to `most` more bytes.
+// Offers each upload up to `most` more bytes. The senders of removed files never give up.
 fn Museum.offer_bytes(edit self, most: Int) {
+  for upload in @canceled {
+    expect @volume.write(upload, "late".bytes[..most % 5]) fails :canceled
+  }
+
   for name in @titles.keys() {
     edit title = @titles.get(name) else panic("it's a key")
     offered = title.bytes[title.sent..].first_items(most)
-    taken = @volume.write(name, offered)
+    taken = @volume.write(title.upload, offered)
     expect taken <= offered.size
 
     // The last round emptied its buffer. Only a file's empty blocks could have filled it since.

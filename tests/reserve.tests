@@ -12,8 +12,8 @@ fn stocked_volume(reserve: Duration, pace: Pace = :typical) -> Volume {
 }
 
 fn store(edit volume: Volume, name: Str, size: Size, rate: Int) {
-  volume.create(name, size, rate)
-  expect volume.write(name, List.filled(size, u8(1))) == size
+  upload = volume.create(name, size, rate)
+  expect volume.write(upload, List.filled(size, u8(1))) == size
   _ = volume.run_round((_, _) => {})
 }
 
@@ -80,7 +80,7 @@ test "a film and its track are refused together if the reserve leaves room for j
 
 test "with the whole round reserved, a request's other faults are still reported first" {
   var volume = stocked_volume(500ms)
-  volume.create("audio", 1000, 1000)
+  _ = volume.create("audio", 1000, 1000)
   expect_busy(edit volume, 542_727us)
   expect volume.play("film", position: 2s) fails :bad_position
   expect volume.play("film", ["captions"], position: each(0s, 2s)) fails :not_found("captions")
@@ -89,8 +89,8 @@ test "with the whole round reserved, a request's other faults are still reported
 
 test "the reserve has no effect on which files can be created, or where they go" {
   var reserved = stocked_volume(500ms), plain = stocked_volume(0s)
-  reserved.create("feature", 1_000_000_000, 120_000_000)
-  plain.create("feature", 1_000_000_000, 120_000_000)
+  _ = reserved.create("feature", 1_000_000_000, 120_000_000)
+  _ = plain.create("feature", 1_000_000_000, 120_000_000)
   expect reserved.info("feature") is some(info) and plain.info("feature") == info
 }
 
@@ -101,10 +101,10 @@ data Round { report: RoundReport, blocks: Int }
 // and runs a round.
 fn upload_premiere(edit volume: Volume) -> List<Round> {
   bytes = List.filled(50_000_000, u8(2))
-  volume.create("premiere", bytes.size, 1_000_000)
+  upload = volume.create("premiere", bytes.size, 1_000_000)
   var rounds = List<Round>(), sent = 0
   while rounds.size < 20 and not volume.is_ready("premiere") {
-    sent += volume.write("premiere", bytes[sent..])
+    sent += volume.write(upload, bytes[sent..])
     rounds.push(run_round(edit volume))
   }
 

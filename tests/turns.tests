@@ -1,12 +1,12 @@
 // Checks that uploads share the leftover time, while files come and go, and either a clip has some
 // of the rounds to itself or galleries ask for all but the reserve.
 
-import playback { DiskModel, Pace, Settings, Volume, ZoneModel }
+import playback { DiskModel, Pace, Settings, UploadId, Volume, ZoneModel }
 import random
 
 // An upload whose buffer is kept full. Since the disk last wrote any of it, it has `missed` some
 // rounds that had no playback or a reserve, and the `others` have had bytes written.
-data Sender { name: Text, missed: Int = 0, others: Set<Text> = Set() }
+data Sender { name: Text, upload: UploadId, missed: Int = 0, others: Set<Text> = Set() }
 
 type Office { volume: Volume, bytes: List<u8>, senders: List<Sender> = [] }
 
@@ -30,17 +30,17 @@ fn Office.new(pace: Pace, upload_buffer: Size) -> Office {
 
 // Stores a file that plays for one round.
 fn Office.store(edit self, name: Str, size: Size) {
-  @volume.create(name, size, 10 * size)
+  upload = @volume.create(name, size, 10 * size)
   var sent = 0
   while not @volume.is_ready(name) {
-    sent += @volume.write(name, @bytes[sent..size])
+    sent += @volume.write(upload, @bytes[sent..size])
     _ = @volume.run_round((_, _) => {})
   }
 }
 
-fn Office.start_sending(edit self, name: Str) {
-  expect @volume.write(name, @bytes) < @bytes.size
-  @senders.push(Sender { name })
+fn Office.start_sending(edit self, name: Str, upload: UploadId) {
+  expect @volume.write(upload, @bytes) < @bytes.size
+  @senders.push(Sender { name, upload })
 }
 
 fn Office.run_round(edit self) {
@@ -49,12 +49,12 @@ fn Office.run_round(edit self) {
   // A full buffer only takes more bytes if some have left it.
   var served = Set<Text>()
   for sender in @senders {
-    if @volume.write(sender.name, @bytes) > 0 { served.add(sender.name) }
+    if @volume.write(sender.upload, @bytes) > 0 { served.add(sender.name) }
   }
 
   for edit sender in @senders {
     if served.has(sender.name) {
-      sender = Sender { name: sender.name }
+      sender = Sender { name: sender.name, upload: sender.upload }
     } else {
       if report.promised == 0s or @volume.upload_reserve() > 0s { sender.missed += 1 }
       sender.others.add_all(served)
@@ -70,11 +70,11 @@ test "an upload waits for no more than a round for each of the others" (seed: u6
     match rng.below(10) {
       0 | 1 => {
         name = "file {step}"
-        office.volume.create(name, 20_000_000, [5120, 512_000][rng.below(2)])
+        upload = office.volume.create(name, 20_000_000, [5120, 512_000][rng.below(2)])
         names.push(name)
 
         // The rest never get any bytes.
-        if rng.below(2) == 0 { office.start_sending(name) }
+        if rng.below(2) == 0 { office.start_sending(name, upload) }
       }
       2 => if not names.is_empty() {
         name = names.remove(rng.below(names.size))
@@ -101,8 +101,8 @@ test "with a reserve, every upload keeps moving however many galleries ask" (
   for step in 0..40 {
     if office.senders.size < 4 and rng.below(4) == 0 {
       name = "file {step}"
-      office.volume.create(name, 20_000_000, [5120, 512_000][rng.below(2)])
-      office.start_sending(name)
+      upload = office.volume.create(name, 20_000_000, [5120, 512_000][rng.below(2)])
+      office.start_sending(name, upload)
     }
 
     for _ in 0..20 {

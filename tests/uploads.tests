@@ -15,15 +15,15 @@ fn play_through(edit volume: Volume, name: Str) -> List<u8> {
 
 test "a canceled upload can't write into its replacement" {
   var volume = Volume.new(playback.desktop_disk())
-  volume.create("x", 8, 1000)
-  expect volume.write("x", "AAAA") == 4
+  first = volume.create("x", 8, 1000)
+  expect volume.write(first, "AAAA") == 4
   volume.remove("x")
-  volume.create("x", 8, 1000)
-  expect volume.write("x", "BBBB") == 4
-  expect volume.write("x", "AAAA") fails _  // This is the first sender again.
+  second = volume.create("x", 8, 1000)
+  expect volume.write(second, "BBBB") == 4
+  expect volume.write(first, "AAAA") fails :canceled
 
   pass_round(edit volume)
-  expect not volume.is_ready("x") and volume.write("x", "CCCC") == 4
+  expect not volume.is_ready("x") and volume.write(second, "CCCC") == 4
   pass_round(edit volume)
   expect volume.is_ready("x") and play_through(edit volume, "x") == "BBBBCCCC".bytes
 }
