@@ -16,6 +16,7 @@
 10. With a large enough reserve, my upload keeps moving, however many galleries ask to play. Only playbacks that were admitted before the reserve was raised can hold any of its time (question 1).
 11. With a reserve of zero, every answer is the one that a volume without a reserve would give.
 12. A program that uses the package as README.md shows can be released.
+13. A file plays only bytes that were sent to its own upload, whatever is canceled or replaced.
 
 ## Other rules
 - The disk and its list of files are in memory only, and don't outlast the program.
@@ -32,6 +33,7 @@
 - A jump changes the position at once, and costs a round of buffering, even to where the playback already is. The last jump before a round counts. A paused playback stays paused, and does any buffering that it owes meanwhile.
 - A playback that has ended or been stopped has no position, and each control is refused as ended, even a jump to a bad position.
 - Each volume numbers its playbacks from 0. Given another volume's `Playback`, a call acts on its own playback of that number.
+- Each volume numbers its uploads too. Another volume's `UploadId` is refused as canceled, unless this one has a file of the same name and number, which then takes the bytes.
 - A round that plays no whole number of bytes is rounded so that the stream is less than a byte ahead. A file slower than a byte a round gets some empty deliveries.
 - A round's deliveries come in no particular order.
 - Uploads are the only background copying. They have all the time that isn't promised, and a write only starts if it's sure to finish in that time. So with too small a reserve, they wait for as long as playback has booked nearly all of the round.
@@ -41,5 +43,5 @@
 - `upload_buffer` has no ceiling. With one that's larger than memory, `create` of a file that large ends the program.
 - Uploads are a queue, and the first one that writes anything in a round goes to the back. So no turn is spent on a file that has no bytes waiting, or on a round that has no time left over.
 - So that the arithmetic fits in 64 bits, a disk has at most 512 TiB in 512-byte sectors, each of its times is at most a second, and a round is from 1ms to an hour. No zone may have longer tracks than the one outside it.
-- A volume lasts for 2^56 playbacks and 146,000 years of simulated time. Past either, the call panics.
+- A volume lasts for 2^56 playbacks, 2^56 created files and 146,000 years of simulated time. Past any of those, the call panics.
 - A `Duration` holds at most 36,000 years, so that's the longest position or length that can be given or reported.

@@ -38,8 +38,8 @@ fn main() {
 | Call | What it does |
 |-|-|
 | `Volume.new(model, settings)` | Makes an empty disk from a data sheet. `Settings` has the round's length (500ms), the rate that counts as demanding, the upload buffer's size, and `pace: :worst` for a disk that takes all of its stated time. |
-| `create(name, size, rate)` | Sets aside room for a file. |
-| `write(name, bytes)` | Takes as many of its next bytes as the upload buffer holds, and returns how many. |
+| `create(name, size, rate)` | Sets aside room for a file, and returns the `UploadId` that stands for this one upload. |
+| `write(id, bytes)` | Takes as many of its next bytes as the upload buffer holds, and returns how many. Once the file is removed, every write fails with `:canceled`, even if the name is in use again. |
 | `play(film, tracks, position, is_looping)` | Starts them all after one round of buffering, or fails and says why. By default they play once, from the beginning. |
 | `pause(playback)`, `resume(playback)` | Hold it and carry on, each from the next round. |
 | `jump(playback, position)` | Moves it at once. The next round buffers, even if it's paused, so a film can be cued up. |
@@ -47,7 +47,7 @@ fn main() {
 | `status(playback)` | Gives its `position`, `length`, `is_paused` and `is_looping`, or none once it has ended. |
 | `run_round(deliver)` | Passes on each stream's bytes, runs one round of simulated time while they play, and reports how the time was spent. To play in real time, call it once per round. |
 | `set_upload_reserve(reserve)`, `upload_reserve()` | Set and give the time in each round that's kept for uploads. It starts at zero, and one below zero or longer than the round fails with `:bad_reserve`. |
-| `stop(playback)`, `remove(name)` | End a playback, and delete a file or cancel its upload. |
+| `stop(playback)`, `remove(name)` | End a playback, and delete a file, ready or not, which cancels its upload. |
 | `is_ready`, `is_playing`, `info`, `names`, `promised`, `free_bytes` | Say how things stand. |
 
 Each control acts on a film and all its tracks. It fails with `:ended` once the playback is over, and a jump outside the playback fails with `:bad_position`. Positions are rounded down to a whole round. **A lap is a whole number of rounds,** so a short last block still takes a round: a looping clip of 1.2s starts again every 1.5s. Until a playback ends or is stopped, all its files keep their shares of the round, so stop one that a visitor has paused and left.
@@ -75,6 +75,7 @@ These hold on any data sheet, and after any series of calls. The next two sectio
 - **A playback keeps its place.** Each round that it plays moves it on by a round, or from its end straight to its beginning if it's looping. All its files keep their shares until it's stopped, or plays its longest file's last block with looping off.
 - **Each control does just what it says,** and `status` reports the result. A control is refused exactly when the playback has ended or the position is bad, and then nothing changes. None changes the promise, or any other playback.
 - **What plays is what was uploaded.** The bytes that a stream is handed are the ones that `write` took for that file, at that offset, whatever else is stored or removed.
+- **A canceled upload reaches no file.** `write` only adds to the file that its id was created for. Once that's removed, every write to the id is refused as canceled and changes nothing, whatever is created later.
 - **A film and its tracks start together,** or else the request is refused and nothing changes. From then on they're always at the same position, and they end together. Ready files are refused only for a bad position, or if the promise with them, plus the reserve, doesn't fit in a round.
 - **Uploads keep out of the promise.** The disk spends no more than the unpromised time on writing, and only after the round's reads. Only `run_round` uses the disk.
 - **Uploads get the rest.** Once `write` has taken all of a file, a round only leaves it unfinished if too little unpromised time remains to be sure of another write. That's less than `settle + stroke + 2 * rotation`.
@@ -90,7 +91,7 @@ These hold on any data sheet, and after any series of calls. The next two sectio
 - **No index, sum or division in the package can panic, and every loop ends.**
 
 ## Where the proofs stop
-- The package panics on purpose at two limits: 2^56 playbacks, and 146,000 years of simulated time. `stet add` counts three calls of `panic`, and also a guard and a loop that only the claims show to be safe. The proofs don't cover running out of memory, a panic in Stet's own libraries, or one in your `deliver`.
+- The package panics on purpose at three limits: 2^56 playbacks, 2^56 created files, and 146,000 years of simulated time. `stet add` counts four calls of `panic`, and also a guard and a loop that only the claims show to be safe. The proofs don't cover running out of memory, a panic in Stet's own libraries, or one in your `deliver`.
 - A claim can't name the calls of a closure. So deliveries are proved as far as `hand_over`, a one-line function that calls `deliver`. That it does, and that nothing else does, is only tested.
 - Most claims are proved only for the closures and arguments that this project passes, such as its own `deliver`s. `stet add` also runs the proofs that rule out panics, which takes about a minute the first time.
 - The proofs about time and placement use the code's own formulas for the worst case of a seek or a read, and its own record of which zone a sector is in.

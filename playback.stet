@@ -411,7 +411,8 @@ pub fn Volume.write(edit self, id: UploadId, bytes: [u8]) -> Size fails FileErro
     any each in @uploads { each.name == name and each.is_waiting() }
   }
 
-  edit file = @files.get(id.name) else fail :not_found
+  edit file = @files.get(id.name) else fail :canceled
+  if file.number != id.number { fail :canceled }
   edit upload = @uploads.first_where(each => each.name == id.name) else {
     if bytes.is_empty() { return 0 }
     fail :too_many_bytes

@@ -1,4 +1,4 @@
-// Uploads that are canceled or replaced, on the desktop disk with its default rounds of 500ms.
+// Uploads, on the desktop disk with its default rounds of 500ms.
 
 import playback { Volume }
 
@@ -26,4 +26,20 @@ test "a canceled upload can't write into its replacement" {
   expect not volume.is_ready("x") and volume.write(second, "CCCC") == 4
   pass_round(edit volume)
   expect volume.is_ready("x") and play_through(edit volume, "x") == "BBBBCCCC".bytes
+}
+
+test "an upload is answered as usual until its file is removed, and then always as canceled" {
+  var volume = Volume.new(playback.desktop_disk())
+  upload = volume.create("y", 8, 1000)
+  expect volume.create("y", 8, 1000) fails :name_taken
+  expect volume.write(upload, "12345678") == 8
+  pass_round(edit volume)
+  expect volume.write(upload, "9") fails :too_many_bytes
+  expect volume.write(upload, "") == 0
+
+  late = each("", "1234", "123456789")
+  volume.remove("y")
+  expect volume.write(upload, late) fails :canceled
+  _ = volume.create("y", 8, 1000)
+  expect volume.write(upload, late) fails :canceled
 }
