@@ -421,6 +421,12 @@ pub fn Volume.write(edit self, id: UploadId, bytes: [u8]) -> Size fails FileErro
   if bytes.size > upload.missing() { fail :too_many_bytes }
   taken = upload.receive(bytes)
   file.given = proof_only(upload.given)
+
+  // Without this, the search is long enough that it could run out in an importer's release.
+  prove every each in @scheduler.streams { has_ready(@files, each.file) } by {
+    stays_ready(old @files, @files, name, each.file)
+  }
+
   taken
 }
 
@@ -523,6 +529,9 @@ fn Volume.layouts_of(self, film: Str, tracks: [Str]) -> List<Frozen<Layout>> fai
   claim succeeds == (@is_ready(film) and every name in tracks { @is_ready(name) })
   claim if succeeds { @are_layouts_of(result, film, tracks) }
   claim if fails :not_found(name) { (name == film or tracks.has(name)) and not @files.has(name) }
+  claim if fails :still_uploading(name) {
+    (name == film or tracks.has(name)) and @files.has(name) and not @is_ready(name)
+  }
 
   var layouts: List<Frozen<Layout>> = [@playable(film)]
   for i, name in tracks {
