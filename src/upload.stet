@@ -38,6 +38,9 @@ pub type Upload {
 
   claim are_in_ring(@file, @given, @ring, @written_sectors * sector_size, @filled_bytes)
 
+  // It holds no more than the bytes that it has taken, and their padding.
+  claim @ring.size <= @filled_bytes
+
 // Each byte is before `filled`, and those from `written` on are in the ring.
 spec fn are_in_ring(file: Layout, bytes: [u8], ring: [u8], written: Int, filled: Int) -> Bool {
   every offset, byte in bytes {

@@ -1,6 +1,8 @@
 // Uploads, on the desktop disk with its default rounds of 500ms.
 
-import playback { Volume }
+import playback { Settings, Volume }
+import random
+import sim
 
 fn pass_round(edit volume: Volume) {
   _ = volume.run_round((_, _) => {})
@@ -42,4 +44,28 @@ test "an upload is answered as usual until its file is removed, and then always 
   expect volume.write(upload, late) fails :canceled
   _ = volume.create("y", 8, 1000)
   expect volume.write(upload, late) fails :canceled
+}
+
+test "an upload asks for memory only as it takes bytes, up to its buffer" (seed: u64) {
+  var rng = random.new(seed)
+  upload_buffer = [1 + rng.below(100_000), 16 << 20, Int.max_value()][rng.below(3)]
+  var volume = Volume.new(playback.desktop_disk(), Settings { upload_buffer })
+
+  // A block has at least a sector of bytes, so its padding at most doubles them.
+  rate = 1024 + rng.below(1 << rng.below(22))
+  size = 1_000_000 + rng.below(100_000_000)
+  var uploads = List<playback.UploadId>()
+  var allocated = sim.bytes_allocated(() => uploads.push(volume.create("film", size, rate)))
+  expect allocated < 4000
+
+  bytes = List.filled(1 << 15, u8(1))
+  var taken = 0
+  for _ in 0..30 {
+    offered = bytes[..rng.below(1 << rng.below(16))]
+    allocated += sim.bytes_allocated(() => { taken += volume.write(uploads[0], offered) })
+
+    // This counts what has been freed, so a list that doubles comes to four times its size.
+    expect allocated < 4000 + 4 * min(2 * taken, upload_buffer)
+    if rng.below(3) == 0 { pass_round(edit volume) }
+  }
 }
