@@ -59,8 +59,7 @@ pub data Settings {
   demanding_rate: Int = 500_000,
 
   // The bytes that each upload may have waiting, and so the most that it can write in a round. It's
-  // rounded up to a sector, and counts each block's padding. `create` allocates it, or the file's
-  // room on the disk if that's less.
+  // rounded up to a sector, and counts each block's padding. It only takes memory as it fills.
   upload_buffer: Int = 16 << 20,
 
   pace: Pace = :typical,

@@ -8,6 +8,7 @@ import ./disk { Disk, end_of_time }
 import ./geometry { Count, Span, sector_size }
 import ./layout { Layout }
 import ./platter { Platter }
+import ./ring { Ring }
 
 pub type Upload {
   pub readonly name: Text,
@@ -19,11 +20,11 @@ pub type Upload {
   // start of the padded file.
   filled_bytes: Size,
   pub readonly written_sectors: Size,
-  ring: List<u8>,
+  ring: Ring,
 
   pub readonly given: ProofOnly<List<u8>>,  // All the bytes that it has received.
 }
-  claim @ring.size > 0 and @ring.size % sector_size == 0
+  claim @ring.size % sector_size == 0
   claim @given.size == @received
     and @received <= @file.blocks.size
     and 0 <= @block < @file.block_count
@@ -38,21 +39,15 @@ pub type Upload {
 
   claim are_in_ring(@file, @given, @ring, @written_sectors * sector_size, @filled_bytes)
 
-  // It holds no more than the bytes that it has taken, and their padding.
-  claim @ring.size <= @filled_bytes
+  // It holds just the bytes that it has taken and their padding, up to the ring's size.
+  claim @ring.bytes.size == min(@filled_bytes, @ring.size)
 
 // Each byte is before `filled`, and those from `written` on are in the ring.
-spec fn are_in_ring(file: Layout, bytes: [u8], ring: [u8], written: Int, filled: Int) -> Bool {
+spec fn are_in_ring(file: Layout, bytes: [u8], ring: Ring, written: Int, filled: Int) -> Bool {
   every offset, byte in bytes {
     at = position(file, offset)
-    0 <= at < filled and at < written + ring.size and (at < written or slot(ring, at) == byte)
+    0 <= at < filled and at < written + ring.size and (at < written or ring.slot(at) == byte)
   }
-}
-
-spec fn slot(ring: [u8], at: Int) -> u8 {
-  opaque
-
-  if at >= 0 and ring.size > 0 { ring[at % ring.size] } else { 0 }
 }
 
 // Each byte that has left the ring is in its place on the platter.
@@ -78,9 +73,9 @@ pub fn Upload.new(take name: Text, take file: Frozen<Layout>, buffer_size: Int) 
 
   claim result.name == name and identical(result.file, file) and result.given.size == 0
   claim every platter: Platter { result.is_saved_on(platter) }
+  claim result.ring.size < buffer_size + sector_size
 
   sectors = min(buffer_size.ceil_div(sector_size), file.sectors)
-  ring = List.filled(sectors * sector_size, u8(0))
   Upload {
     name,
     file,
@@ -88,7 +83,7 @@ pub fn Upload.new(take name: Text, take file: Frozen<Layout>, buffer_size: Int) 
     block: 0,
     filled_bytes: 0,
     written_sectors: 0,
-    ring,
+    ring: Ring.new(sectors * sector_size),
     given: proof_only([]),
   }
 }
@@ -148,7 +143,7 @@ fn Upload.receive_piece(edit self, bytes: [u8]) -> Size {
   block_end = @file.blocks.start(@block + 1)
   room = min(@room(), @ring.size - @filled_bytes % @ring.size)
   size = min(min(bytes.size, block_end - @received), room)
-  put_in_ring(edit @ring, @filled_bytes, bytes[..size])
+  @ring.put(@filled_bytes, bytes[..size])
   @given = proof_only(@given + bytes[..size])
   @received += size
   @filled_bytes += size
@@ -163,17 +158,8 @@ fn Upload.receive_piece(edit self, bytes: [u8]) -> Size {
     @filled_bytes = @block * @file.block_sectors * sector_size
   }
 
+  @ring.reach(@filled_bytes)  // Any padding is written from the ring too.
   size
-}
-
-fn put_in_ring(edit ring: [u8], start: Size, bytes: [u8]) {
-  require ring.size > 0 and start % ring.size + bytes.size <= ring.size
-
-  claim every at in max(0, start + bytes.size - ring.size)..start + bytes.size {
-    slot(ring, at) == if at >= start { bytes[at - start] } else { slot(old ring, at) }
-  }
-
-  ring[start % ring.size..][..bytes.size].copy_from(bytes)
 }
 
 // Writes what's waiting, but starts no write that could end after the deadline.
@@ -233,8 +219,8 @@ fn Upload.write_out(edit self, edit disk: Disk, span: Span) {
 
   spec start = @written_sectors * sector_size
   at = @written_sectors % (@ring.size / sector_size) * sector_size
-  bytes = @ring[at..][..span.count * sector_size]
-  prove every each in start..start + bytes.size { slot(@ring, each) == bytes[each - start] }
+  bytes = @ring.bytes[at..][..span.count * sector_size]
+  prove every each in start..start + bytes.size { @ring.slot(each) == bytes[each - start] }
 
   disk.write(span, bytes)
   proof write_lands(@file, @written_sectors, span, bytes, old disk.platter, disk.platter)
