@@ -49,7 +49,27 @@ fn start_a_huge_upload_beside_a_loop() {
   check_peak("starting a file of 200 GB", 500_000_000)
 }
 
+// The two rates put it at opposite edges of the disk.
+fn store_and_remove_a_film() {
+  var volume = Volume.new(playback.desktop_disk())
+  size = 1_000_000_000
+  piece = List.filled(16 << 20, u8(1))
+  for rate in [1_000_000, 250_000].repeat(3) {
+    upload = volume.create("film", size, rate)
+    var sent = 0
+    while not volume.is_ready("film") {
+      sent += volume.write(upload, piece.first_items(size - sent))
+      _ = run_round(edit volume)
+    }
+
+    volume.remove("film")
+  }
+
+  check_peak("storing and removing 1 GB six times", 1_300_000_000)
+}
+
 fn main() {
   create_many_files()
   start_a_huge_upload_beside_a_loop()
+  store_and_remove_a_film()
 }

@@ -3,6 +3,7 @@
 import playback { Settings, Volume }
 import random
 import sim
+import ../src/samples { contents }
 
 fn pass_round(edit volume: Volume) {
   _ = volume.run_round((_, _) => {})
@@ -68,4 +69,18 @@ test "an upload asks for memory only as it takes bytes, up to its buffer" (seed:
     expect allocated < 4000 + 4 * min(2 * taken, upload_buffer)
     if rng.below(3) == 0 { pass_round(edit volume) }
   }
+}
+
+test "removing a file leaves the files on either side as they were" {
+  var volume = Volume.new(playback.desktop_disk())
+  files = [contents(1000, 0), contents(10_000_000, 1), contents(1000, 2)]
+  for i, bytes in files {
+    upload = volume.create("file {i}", bytes.size, 1_000_000)
+    expect volume.write(upload, bytes) == bytes.size
+    pass_round(edit volume)
+  }
+
+  volume.remove("file 1")
+  expect play_through(edit volume, "file 0") == files[0]
+  expect play_through(edit volume, "file 2") == files[2]
 }
