@@ -1,3 +1,5 @@
+import random
+import ./src/platter { page_size }
 import ./src/samples { contents, small_disk }
 
 // With rounds of 100ms, a rate of 5,120 is a sector a round.
@@ -94,6 +96,31 @@ test "removing a file or an unfinished upload frees its room" {
   expect volume.pass_round().uploading == 0s
   expect volume.names().is_empty() and volume.free_bytes() == 6000 * 512
   expect volume.remove("film") fails :not_found
+}
+
+fn Volume.has_a_file_in(self, page: Int) -> Bool {
+  @files.any((_, file) => file.layout.runs.any(run => {
+    run.span.first_sector() * 512 < (page + 1) * page_size
+      and page * page_size < run.span.end() * 512
+  }))
+}
+
+test "the disk only takes memory where there's a file" (seed: u64) {
+  var rng = random.new(seed), volume = small_volume()
+  for step in 0..60 {
+    name = "file {rng.below(8)}"
+    if volume.names().has(name) {
+      volume.remove(name)
+    } else {
+      // Files share pages and cross zones, and some are canceled partway.
+      size = 1 + rng.below(1 << rng.below(20))
+      upload = volume.create(name, size, 1 + rng.below(200_000)) catch :no_space { continue }
+      _ = volume.write(upload, contents(min(size, rng.below(2 * size)), step))
+      for _ in 0..rng.below(3) { _ = volume.pass_round() }
+    }
+
+    expect volume.scheduler.disk.platter.pages.all((page, _) => volume.has_a_file_in(page))
+  }
 }
 
 test "a film and its tracks play back what was uploaded" {

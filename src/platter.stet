@@ -4,11 +4,11 @@ must only panic explicitly
 
 import ./geometry { max_sectors, sector_size }
 
-const page_size = 1 << 16
+pub const page_size = 1 << 16
 const capacity = max_sectors * sector_size
 
 // Only the pages that were written take memory, so the disk can be far larger than the machine.
-pub type Platter { pages: Map<Int, List<u8>> }
+pub type Platter { pub readonly pages: Map<Int, List<u8>> }
   claim every _, page in @pages { page.size == page_size }
 
 pub spec fn Platter.byte(self, address: Int) -> u8 {
