@@ -41,6 +41,7 @@
 - The reserve is kept whether or not an upload is waiting, and an exact fit is admitted. A busy refusal's `needed` includes the reserve, and the promise that's reported doesn't.
 - The reserve has no effect on which files can be created, or where they go. So a file can be stored, and be unable to play until the reserve is lowered.
 - An upload's memory grows with the bytes that it has taken and their padding, up to `upload_buffer`, which has no ceiling. That includes bytes that are already on the disk, and it's freed when the file is ready or removed.
+- A removed file's memory is free for the next file, wherever that goes. It's kept in pages of 4 KiB, so a page that it shares with another file is freed with that one.
 - Uploads are a queue, and the first one that writes anything in a round goes to the back. So no turn is spent on a file that has no bytes waiting, or on a round that has no time left over.
 - So that the arithmetic fits in 64 bits, a disk has at most 512 TiB in 512-byte sectors, each of its times is at most a second, and a round is from 1ms to an hour. No zone may have longer tracks than the one outside it.
 - A volume lasts for 2^56 playbacks, 2^56 created files and 146,000 years of simulated time. Past any of those, the call panics.

@@ -192,9 +192,13 @@ pub unique type Volume {
   // Each stream plays a ready file.
   claim every each in @scheduler.streams { has_ready(@files, each.file) }
 
-  // Only a round uses the disk, and managing files leaves the running streams alone.
-  claim every pub method except [run_round] { identical(@scheduler.disk, old @scheduler.disk) }
+  // Only a round uses the disk, and managing files leaves the running streams alone. `remove`
+  // erases its file, and has its own claim.
+  claim every pub method except [remove, run_round] {
+    identical(@scheduler.disk, old @scheduler.disk)
+  }
   claim every pub method except [
+    remove,
     play,
     pause,
     resume,
@@ -429,7 +433,7 @@ pub fn Volume.write(edit self, id: UploadId, bytes: [u8]) -> Size fails FileErro
   taken
 }
 
-// Deletes a file, ready or not, and cancels its upload.
+// Deletes a file, ready or not, cancels its upload and frees its memory.
 pub fn Volume.remove(edit self, name: Str) fails FileError {
   claim succeeds
     == ((old @files).get(name) is some(was)
@@ -444,6 +448,9 @@ pub fn Volume.remove(edit self, name: Str) fails FileError {
     if succeeds and id.name == name and (old self).has_file_of(id) { @is_canceled(id) }
   }
 
+  // It takes none of the disk's time, doesn't move the arm, and leaves the running streams alone.
+  claim @scheduler.differs_only_in_platter(old @scheduler)
+
   prove if @files.get(name) is some(named) {
     every each in @scheduler.streams {
       identical(each.file, named.layout) or each.file.is_apart(named.layout)
@@ -456,6 +463,8 @@ pub fn Volume.remove(edit self, name: Str) fails FileError {
     stays_ready(old @files, @files, name, each.file)
   }
 
+  written = @uploads.first_where(upload => upload.name == name)?.written_sectors
+  @scheduler.erase(file.layout, written else file.layout.sectors)
   @uploads.retain(upload => upload.name != name)
   file.layout.release(edit @space)
 }

@@ -5,7 +5,7 @@
 import ./blocks { every_block_fits }
 import ./geometry { Span, sector_size }
 import ./layout { Layout }
-import ./platter { Platter, is_overwritten }
+import ./platter { Platter, differ_only_within, is_overwritten }
 import ./space { Run }
 
 // The file's bytes, as the platter has them.
@@ -112,16 +112,36 @@ pub proof fn write_lands(
 
   claim differ_only_in(file, before, after)
 
+  change_stays_in(file, span, before, after)
+}
+
+// A change to some of a file's sectors leaves every other file alone.
+pub proof fn change_stays_in(file: Layout, span: Span, before: Platter, after: Platter) {
+  require any run in file.runs { run.span.contains(span) }
+  require differ_only_within(
+    before,
+    after,
+    span.first_sector() * sector_size,
+    span.count * sector_size,
+  )
+
+  claim differ_only_in(file, before, after)
+
   prove every other: Layout {
     if other.is_apart(file) { stored(other, after) == stored(other, before) }
   } by {
-    write_misses(other, span, bytes, before, after)
+    change_misses(other, span, before, after)
   }
 }
 
-proof fn write_misses(file: Layout, span: Span, bytes: [u8], before: Platter, after: Platter) {
-  require bytes.size == span.count * sector_size, every run in file.runs { run.span.is_apart(span) }
-  require is_overwritten(before, after, span.first_sector() * sector_size, bytes)
+proof fn change_misses(file: Layout, span: Span, before: Platter, after: Platter) {
+  require every run in file.runs { run.span.is_apart(span) }
+  require differ_only_within(
+    before,
+    after,
+    span.first_sector() * sector_size,
+    span.count * sector_size,
+  )
 
   claim stored(file, after) == stored(file, before)
 

@@ -3,7 +3,7 @@
 must only panic explicitly
 
 import ./geometry { Sectors, Span, Timing, sector_size }
-import ./platter { Platter, is_overwritten }
+import ./platter { Platter, differ_only_within, is_overwritten }
 
 // A `typical` disk follows the platter as it turns, and so usually beats its stated timing. A
 // `worst` one takes all of the stated time for every transfer.
@@ -27,7 +27,7 @@ pub type Disk {
 }
   claim 0 <= @track < @timing.tracks
   claim @time_reading >= 0 and @time_writing >= 0 and @time_reading + @time_writing <= @clock
-  claim every pub method except [write] { identical(@platter, old @platter) }
+  claim every pub method except [write, erase] { identical(@platter, old @platter) }
 
 // All of the time since `before` was counted as reading, and no byte has changed.
 pub spec fn Disk.has_only_read(self, before: Disk) -> Bool {
@@ -84,6 +84,23 @@ pub fn Disk.write(edit self, span: Span, bytes: [u8]) {
   time = @transfer(span)
   @time_writing += time
   @platter.write(span.first_sector() * sector_size, bytes)
+}
+
+// Frees the memory that simulates the span. A real disk has no such step, so it takes no time.
+pub fn Disk.erase(edit self, span: Span) {
+  claim differ_only_within(
+    old @platter,
+    @platter,
+    span.first_sector() * sector_size,
+    span.count * sector_size,
+  )
+  claim @differs_only_in_platter(old self)
+
+  @platter.erase(span.first_sector() * sector_size, span.count * sector_size)
+}
+
+pub spec fn Disk.differs_only_in_platter(self, before: Disk) -> Bool {
+  identical(self, Disk { ..before, platter: @platter })
 }
 
 pub fn Disk.can_transfer(self, span: Span) -> Bool {

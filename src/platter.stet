@@ -4,7 +4,8 @@ must only panic explicitly
 
 import ./geometry { max_sectors, sector_size }
 
-pub const page_size = 1 << 16
+// It's small, since a page that files share is only freed with the last of them.
+pub const page_size = 1 << 12
 const capacity = max_sectors * sector_size
 
 // Only the pages that were written take memory, so the disk can be far larger than the machine.
@@ -61,6 +62,26 @@ pub spec fn is_overwritten(before: Platter, after: Platter, start: Int, bytes: [
   }
 }
 
+// Sets the bytes to zero, and frees each of their pages that has nothing else left in it.
+pub fn Platter.erase(edit self, start: Size, size: Size) {
+  require start + size <= capacity
+
+  claim differ_only_within(old self, self, start, size)
+
+  var done = 0
+  while done < size {
+    part = min(page_size - (start + done) % page_size, size - done)
+    @erase_in_page(start + done, part)
+    done += part
+  }
+}
+
+pub spec fn differ_only_within(before: Platter, after: Platter, start: Int, size: Int) -> Bool {
+  every address in 0..capacity {
+    start <= address < start + size or after.byte(address) == before.byte(address)
+  }
+}
+
 fn Platter.read_in_page(self, start: Size, edit bytes: [u8]) {
   require start + bytes.size <= capacity and start % page_size + bytes.size <= page_size
 
@@ -80,4 +101,18 @@ fn Platter.write_in_page(edit self, start: Size, bytes: [u8]) {
 
   edit page = @pages.get_or_insert_by(start / page_size, () => List.filled(page_size, u8(0)))
   page[start % page_size..][..bytes.size].copy_from(bytes)
+}
+
+fn Platter.erase_in_page(edit self, start: Size, size: Size) {
+  require start + size <= capacity and start % page_size + size <= page_size
+
+  claim differ_only_within(old self, self, start, size)
+
+  // The rest of the page may be another file's. If that's all zeros, it reads the same without it.
+  if size < page_size and edit @pages.get(start / page_size) is some(page) {
+    page[start % page_size..][..size].fill(0)
+    if page.any(byte => byte != 0) { return }
+  }
+
+  @pages.swap_remove(start / page_size)
 }

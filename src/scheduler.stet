@@ -3,9 +3,9 @@
 must only panic explicitly
 
 import ./blocks { RoundLength }
-import ./contents { stored }
+import ./contents { change_stays_in, differ_only_in, stored }
 import ./disk { Disk, Pace, end_of_time }
-import ./geometry { Timing, depth_grows, share_covers_read }
+import ./geometry { Span, Timing, depth_grows, share_covers_read }
 import ./layout { Layout }
 import ./platter { Platter }
 import ./playhead { Playhead }
@@ -48,7 +48,7 @@ pub type Scheduler {
   claim are_distinct(@streams) and every stream in @streams { Int(stream.playback) < @admitted }
 
   // Only a round uses the disk.
-  claim every pub method except [run_round] { identical(@disk, old @disk) }
+  claim every pub method except [run_round, erase] { identical(@disk, old @disk) }
 
 spec fn promise(timing: Timing, streams: [Stream]) -> Int {
   if streams.size == 0 { 0 } else { timing.sweep_travel() + streams.sum(stream => stream.share) }
@@ -182,6 +182,33 @@ pub fn Scheduler.is_reading(self, file: Frozen<Layout>) -> Bool {
   }
 
   @streams.any(stream => stream.file.runs[0] == file.runs[0])
+}
+
+// Frees the memory of a file that's being removed. Only its first `written` sectors have any, and
+// it would take long to visit the rest of a huge one.
+pub fn Scheduler.erase(edit self, file: Layout, written: Size) {
+  proved require every stream in @streams { stream.file.is_apart(file) }
+
+  claim @differs_only_in_platter(old self)
+  claim differ_only_in(file, old @disk.platter, @disk.platter)
+
+  for run in file.runs {
+    invariant @differs_only_in_platter(old self)
+    invariant differ_only_in(file, old @disk.platter, @disk.platter)
+
+    count = min(run.span.count, written - run.first_block * file.block_sectors)
+    if count <= 0 { break }
+
+    span = Span { ..run.span, count }
+    spec before = @disk.platter
+    @disk.erase(span)
+    proof change_stays_in(file, span, before, @disk.platter)
+  }
+}
+
+pub spec fn Scheduler.differs_only_in_platter(self, before: Scheduler) -> Bool {
+  identical(self, Scheduler { ..before, disk: @disk })
+    and @disk.differs_only_in_platter(before.disk)
 }
 
 // Where a playback is, or none if it has ended.
