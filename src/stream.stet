@@ -212,6 +212,17 @@ pub proof fn player_is_fed(stream: Stream, block: Int, cue: Cue, bytes: [u8]) {
   }
 }
 
+// A file that plays at least a byte a round is never silent for one, and ends with its last byte.
+pub proof fn no_block_is_empty(stream: Stream, block: Int, cue: Cue, bytes: [u8]) {
+  require stream.is_block(block, cue, bytes)
+
+  spec blocks = stream.file.blocks
+
+  claim if blocks.round * blocks.rate >= 1_000_000 {
+    bytes.size >= 1 and cue.is_last == (cue.offset + bytes.size == blocks.size)
+  }
+}
+
 // Whatever its file's rate, a block starts within a byte of its time. So streams that are on the
 // same block are at the same moment of the film.
 pub proof fn block_starts_on_time(stream: Stream, block: Int, cue: Cue, bytes: [u8]) {

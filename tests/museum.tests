@@ -87,6 +87,15 @@ fn Museum.block_sectors(self, size: Int, rate: Int) -> Int {
   min(size * 1_000_000, rate * @round).ceil_div(512_000_000)
 }
 
+// A file lasts until its last byte has been handed over. One that's slower than a byte a round
+// lasts until that byte has been played.
+fn Museum.rounds(self, size: Int, rate: Int) -> Int {
+  if rate * @round < 1_000_000 { return (size * 1_000_000).ceil_div(rate * @round) }
+  var rounds = 1
+  while (rounds * @round * rate).ceil_div(1_000_000) < size { rounds += 1 }
+  rounds
+}
+
 // What reading some sectors of a zone can add to a round, from the data sheet.
 fn Museum.read_time(self, zone: Int, sectors: Int) -> Int {
   per_track = @sheet.zones[zone].sectors_per_track
@@ -123,7 +132,7 @@ fn Museum.zone_map(self) -> List<Int> {
 // The sectors that a file should get. It tries every place for a block, from the file's edge on.
 fn Museum.find_room(self, size: Int, rate: Int) -> List<Int>? {
   length = @block_sectors(size, rate)
-  wanted = length * (size * 1_000_000).ceil_div(rate * @round)
+  wanted = length * @rounds(size, rate)
   zones = @zone_map()
   var starts = List.filled_by(max(0, zones.size - length + 1), start => start)
   if rate < demanding_rate { starts.reverse() }
@@ -143,10 +152,10 @@ fn Museum.find_room(self, size: Int, rate: Int) -> List<Int>? {
 
 fn Museum.playing(self) -> List<Text> { @shows.flat_map(show => show.names) }
 
-// The longest file's time, rounded up to whole rounds.
+// The longest file's time, in whole rounds.
 fn Museum.length(self, names: [Text]) -> Int {
-  times = names.map(name => (@info(name).size * 1_000_000).ceil_div(@info(name).rate))
-  (times.max() else panic("a show has a film")).round_up(@round)
+  times = names.map(name => @rounds(@info(name).size, @info(name).rate) * @round)
+  times.max() else panic("a show has a film")
 }
 
 fn Museum.create(edit self, name: Str, edit rng: Rng) {
@@ -367,11 +376,12 @@ fn Museum.blocks_due(self, show: Show) -> List<(Cue, List<u8>)> {
   for track, name in show.names {
     title = @titles.get(name) else panic("it's playing")
     size = title.bytes.size
-    if show.position * title.rate >= size * 1_000_000 { continue }
+    end = @length([name])
+    if show.position >= end { continue }
 
     offset = (show.position * title.rate).ceil_div(1_000_000)
     played = (show.position + @round) * title.rate
-    cue = Cue { playback: show.playback, track, offset, is_last: played >= size * 1_000_000 }
+    cue = Cue { playback: show.playback, track, offset, is_last: show.position + @round == end }
     blocks.push((cue, copy title.bytes[offset..min(played.ceil_div(1_000_000), size)]))
   }
 
