@@ -17,6 +17,7 @@
 11. With a reserve of zero, every answer is the one that a volume without a reserve would give.
 12. A program that uses the package as README.md shows can be released.
 13. A file plays only bytes that were sent to its own upload, whatever is canceled or replaced.
+14. If my file plays at least a byte a round, I'm never handed an empty block.
 
 ## Other rules
 - The disk and its list of files are in memory only, and don't outlast the program.
@@ -25,7 +26,8 @@
 - Every block of a file takes the same room on the disk, including a short last one. That's at least a sector, so 100 kB of captions at 20 bytes a second take 5 MB.
 - A file can't play until all of it is on the disk.
 - Every file keeps its share of the round, and can't be removed, until the whole playback ends or is stopped. That includes a pause, the playback's last round, and a short track that has finished.
-- A playback's length is its longest file's, rounded up to whole rounds. Its position is the time at which its next blocks start, and a file that has ended by then is handed nothing.
+- A file ends with the block that holds its last byte, and its length and its room count none after that. But one that's slower than a byte a round lasts for its size over its rate, rounded up to whole rounds.
+- A playback's length is its longest file's, at a round for each block. Its position is the time at which its next blocks start, and a file that has ended by then is handed nothing.
 - A position that's asked for is rounded down to a whole round. One below zero, or at or past the length, is a bad position.
 - `play` reports a missing or unfinished file first, then a bad position, then a busy disk.
 - A lap starts in the round straight after the longest file's last block, and each file's last block is marked as last on every lap. With looping off, a playback ends when it next reaches its end.

@@ -72,6 +72,7 @@ where a transfer includes its track switches and the arm's way back over them. A
 These hold on any data sheet, and after any series of calls. The next two sections say what they leave out.
 - **No stream runs dry.** No round is overbooked or ends late. A playback only waits while it's paused, and for one round after a start or a jump. In all other rounds, it's handed one block from each of its files that haven't ended, before the disk reads or writes anything. Nothing else is handed over.
 - **Blocks join up.** Each starts within a byte of the playback's position, just where the file's previous block ends. It lasts for its round at the file's rate, unless the file ends first.
+- **No block is empty,** if its file plays at least a byte a round. Such a file's last block is the one that holds its last byte.
 - **A playback keeps its place.** Each round that it plays moves it on by a round, or from its end straight to its beginning if it's looping. All its files keep their shares until it's stopped, or plays its longest file's last block with looping off.
 - **Each control does just what it says,** and `status` reports the result. A control is refused exactly when the playback has ended or the position is bad, and then nothing changes. None changes the promise, or any other playback.
 - **What plays is what was uploaded.** The bytes that a stream is handed are the ones that `write` took for that file, at that offset, whatever else is stored or removed.

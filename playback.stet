@@ -139,7 +139,7 @@ pub data FileInfo {
 // Both times are whole numbers of rounds.
 pub data PlaybackStatus {
   position: Duration,  // Where its next blocks start.
-  length: Duration,    // Its longest file's, rounded up.
+  length: Duration,    // A round for each block of its longest file.
   is_paused: Bool,
   is_looping: Bool,
 }

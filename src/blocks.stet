@@ -16,12 +16,20 @@ pub type RoundLength = Int where 1000 <= it <= 3600 * second  // In microseconds
 
 pub data Blocks { size: FileSize, rate: Rate, round: RoundLength }
 
-// How many rounds the file plays for.
+// How many rounds the file plays for. It ends with the block that holds its last byte, but a file
+// that's slower than a byte a round goes on until that byte has had all of its time.
 pub fn Blocks.count(self) -> Int {
   claim result >= 1
-  claim (result - 1) * @round * @rate < @size * second <= result * @round * @rate
+  claim if @round * @rate >= second {
+    (result - 1) * @round * @rate <= (@size - 1) * second < result * @round * @rate
+  } else {
+    (result - 1) * @round * @rate < @size * second <= result * @round * @rate
+  }
 
-  Int(divide_up(i128(@size) * second, i128(@rate) * @round))
+  // These are in millionths of a byte. A block holds each byte that begins to play in its round.
+  per_round = i128(@rate) * @round
+  end = if per_round >= second { i128(@size - 1) * second + 1 } else { i128(@size) * second }
+  Int(divide_up(end, per_round))
 }
 
 // Where a block starts in the file. The one after the last starts at the file's end.
