@@ -1,7 +1,7 @@
 # Notes
 
 ## Open questions about the spec
-1. **What should happen when staff raise the upload reserve above the time that playback has left?** With 32 films looping, 736µs of a round is unpromised, so a reserve of 100ms could only come out of running playbacks. Rules 1 and 3 forbid that. Today the reserve is accepted and turns new playbacks away at once, but uploads get only the unpromised time until enough playbacks end or are stopped. Loops never end by themselves, so staff have to stop some. Would you rather have such a change refused, or have the volume stop galleries?
+None.
 
 ## Rules that must always hold
 1. Once my playback is admitted, it never runs dry while the disk keeps to its stated timing, across any number of laps. It only waits while it's paused, and for one round after a start or a jump.
@@ -13,7 +13,7 @@
 7. If my files are ready and my starting position is good, I'm refused only when the calculated worst case, plus the upload reserve, doesn't fit in a round. Once I'm admitted, no control is refused for lack of disk time.
 8. Nothing that I do with my playback's controls changes what another running playback is handed, or when.
 9. No refusal changes anything.
-10. With a large enough reserve, my upload keeps moving, however many galleries ask to play. Only playbacks that were admitted before the reserve was raised can hold any of its time (question 1).
+10. With a large enough reserve, my upload keeps moving, however many galleries ask to play. Only playbacks that were admitted before the reserve was raised can hold any of its time. A reserve that's raised late is accepted, stops no playback, and goes to uploads as playbacks end.
 11. With a reserve of zero, every answer is the one that a volume without a reserve would give.
 12. A program that uses the package as README.md shows can be released.
 13. A file plays only bytes that were sent to its own upload, whatever is canceled or replaced.

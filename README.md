@@ -57,9 +57,17 @@ demo/main.stet shows a looping gallery beside a visitor at a kiosk, and then dra
 ## Keeping time for uploads
 Galleries that loop can book the whole round, and then no upload finishes. After `volume.set_upload_reserve(100ms)`, `play` refuses as busy any playback that would leave uploads less than that, whether or not one is waiting. The refusal's `needed` includes the reserve, and `promised` doesn't. Uploads still have any other time that isn't promised.
 
-**Reserve at least `settle + stroke + 2 * rotation`, which is 32,666µs on the desktop disk.** A write only starts if it's sure to finish, and that's enough for a sector wherever the arm is. With less, a booked disk may turn galleries away and still write nothing. More time goes to writing, up to `upload_buffer` a round for each file. On the desktop disk, a reserve of 100ms leaves room for 25 films of 1 MB/s in place of 32, and uploads another at about 10 MB a round.
+**Reserve at least `settle + stroke + 2 * rotation`, which is 32,666µs on the desktop disk.** A write only starts if it's sure to finish, and that's enough for a sector wherever the arm is. A smaller reserve is accepted, but then a booked disk may turn galleries away and still write nothing. More time goes to writing, up to `upload_buffer` a round for each file. On the desktop disk, a reserve of 100ms leaves room for 25 films of 1 MB/s in place of 32, and uploads another at about 10 MB a round.
 
-**Set it before the galleries fill the disk.** You can change it between any two rounds, but a running playback never loses its time. While `promised() + upload_reserve()` is more than a round, nothing new is admitted, and uploads have only what isn't promised. Loops don't end by themselves, so stop some until the two fit.
+**Set it before the galleries fill the disk.** You can change it between any two rounds, but a running playback never loses its time. A reserve that's raised late is accepted, and goes to uploads as playbacks end. While `promised() + upload_reserve()` is more than a round, nothing new is admitted, and uploads have only what isn't promised. Loops don't end by themselves, so stop some until the two fit.
+
+## Limits
+- **Files are never moved.** A film that was stored on slow tracks stays there when faster ones are freed. With its tracks and the reserve it may not fit in a round, so even an idle disk can refuse it as busy. Waiting won't help: lower the reserve, or remove the film and upload it again.
+- **A paused playback holds its time for good,** and its files can't be removed, until it's stopped or plays to its end.
+- **A `Playback` or an `UploadId` is only for the volume that returned it.** Another volume acts on its own playback of that number, or its own upload of that name and number.
+- **Small gaps slow an upload,** even on a nearly empty disk, since it fills the nearest ones first and each costs a seek. Among 10,800 gaps of 8 kB, one that takes 17 rounds took 1,037.
+- **Slow senders use up the reserve,** since each write costs a seek however short it is. Behind 30 that each sent 1,000 bytes a round, an upload that takes 5 rounds took 60.
+- **The disk is in memory,** so what's stored has to fit there. An unfinished upload also holds as much as it has taken, up to `upload_buffer`. With no limit on that, a file takes twice its size until it's ready.
 
 ## How it works
 A file is cut into blocks of one round's data, and stored in runs of whole blocks, so a stream costs one seek a round. Demanding files fill the disk from the fast outer edge, and the others from the inner edge. A round reads every stream's next block in one sweep inward, so the time that it promises is
@@ -78,7 +86,7 @@ These hold on any data sheet, and after any series of calls. The next two sectio
 - **What plays is what was uploaded.** The bytes that a stream is handed are the ones that `write` took for that file, at that offset, whatever else is stored or removed.
 - **A canceled upload reaches no file.** `write` only adds to the file that its id was created for. Once that's removed, every write to the id is refused as canceled and changes nothing, whatever is created later.
 - **A film and its tracks start together,** or else the request is refused and nothing changes. From then on they're always at the same position, and they end together. Ready files are refused only for a bad position, or if the promise with them, plus the reserve, doesn't fit in a round.
-- **Uploads keep out of the promise.** The disk spends no more than the unpromised time on writing, and only after the round's reads. Only `run_round` uses the disk.
+- **Uploads keep out of the promise.** The disk spends no more than the unpromised time on writing, and only after the round's reads. Only `run_round` takes any of the disk's time.
 - **Uploads get the rest.** Once `write` has taken all of a file, a round only leaves it unfinished if too little unpromised time remains to be sure of another write. That's less than `settle + stroke + 2 * rotation`.
 - **No gallery takes the reserve.** The promise never grows into it. So once the promise and the reserve fit in a round, they keep fitting until the reserve is raised. A reserve that's raised takes no time back from running playbacks.
 - **Only `set_upload_reserve` changes the reserve,** and it changes nothing else. The call is refused exactly when the reserve is below zero or longer than the round.
@@ -87,6 +95,7 @@ These hold on any data sheet, and after any series of calls. The next two sectio
 - **Files never overlap,** and no free sector is lost.
 - **A file is placed by its rate.** It's in runs of whole blocks, in zones that are fast enough to play it alone. A demanding file gets the outermost gaps that can hold and feed a block, and any other file the innermost. A valid new file is refused only if the outermost zone is too slow for it, or such gaps can't hold all of it.
 - **A refusal gives a true reason,** such as a name that's missing or taken, a track that's still uploading, or a file that's playing or too fast.
+- **An upload's buffer** is only as long as the bytes that it has taken and their padding, and never longer than the size that it was given, rounded up to a sector.
 - **A stream's buffer** is at most two rounds of its data, each rounded up to a sector.
 - **The simulated disk** has its data sheet's zones and times, with the longest tracks outermost. It never takes longer than its stated timing, and reads back what was written. A data sheet and settings are accepted exactly when they're within the limits in NOTES.md, and a round has time to read a sector.
 - **No index, sum or division in the package can panic, and every loop ends.**
@@ -103,6 +112,7 @@ These hold on any data sheet, and after any series of calls. The next two sectio
 - Which error `Volume.new` gives, and `create` for an impossible size or rate. The times in a `busy` refusal, and what `info`, `names`, `promised` and `free_bytes` report.
 - How fast an upload goes, beyond a sector a round, and that uploads take turns.
 - That an upload of many rounds gets to its end, and that any upload does if a round is shorter than `settle + stroke + 2 * rotation`.
+- That `remove` frees a file's memory, and that an upload allocates little beyond its buffer's bytes. test/memory.stet measures the whole program's peak.
 - That a reserve of zero changes no answer, and that no reserve changes where a file goes.
 
 tests/museum.tests runs random days on random disks against a plain model, which says where each file must go, why a call is refused, and what each player is handed while visitors pause, jump and loop, and the staff change the reserve. At the end of a day, every upload has to finish and play back. tests/turns.tests checks that no upload waits for more than a round for each of the others, even while galleries ask for all but the reserve, and test/real_time.stet that uploads don't delay a delivery by the real clock. test/full_size.stet times a full-length film: with its two tracks, 90 minutes (6.8 GB) took 4 seconds to upload and 6 to play in 12 galleries, in about as much memory as the files. It then loops it on a full disk, and checks that no gallery loses a block to another film's upload in the reserve, or to a kiosk's controls.

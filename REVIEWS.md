@@ -1,5 +1,7 @@
 # Reviews
 
+Since these reviews, bug 1 and points 5, 6 and 11 have been mended, along with point 7's empty block. The owner has kept the other answers, and README.md gives them as limits.
+
 ## 2027-01-08, at 1b423fb
 One bug was found. It's in using the package from another project. No call gave a wrong answer.
 
