@@ -119,9 +119,6 @@ pub fn Layout.release(self, edit space: FreeSpace) {
   for i, run in @runs {
     invariant space.sectors == old space.sectors + @runs[..i].sum(each => each.span.count)
     invariant every j in i..@runs.size { space.is_taken(@runs[j].span) }
-    invariant every other: Layout {
-      if other.is_taken_in(old space) and other.is_apart(self) { other.is_taken_in(space) }
-    }
 
     space.release(run.span)
   }

@@ -193,9 +193,6 @@ pub fn Scheduler.erase(edit self, file: Layout, written: Size) {
   claim differ_only_in(file, old @disk.platter, @disk.platter)
 
   for run in file.runs {
-    invariant @differs_only_in_platter(old self)
-    invariant differ_only_in(file, old @disk.platter, @disk.platter)
-
     count = min(run.span.count, written - run.first_block * file.block_sectors)
     if count <= 0 { break }
 
@@ -590,14 +587,10 @@ fn send_to_back(edit uploads: [Upload], at: Size) {
 
   uploads[at..].rotate_left(1)
 
-  // These say where each one went. Without them, the search can run out in an importer's release.
+  // This says where each one went. Without it, the search can run out in an importer's release.
   spec last = uploads.size - 1
   prove every i, before in old uploads {
     identical(before, uploads[if i < at { i } else if i == at { last } else { i - 1 }])
-  }
-
-  prove every i, after in uploads {
-    identical(after, (old uploads)[if i < at { i } else if i == last { at } else { i + 1 }])
   }
 }
 

@@ -181,6 +181,7 @@ pub fn Upload.flush(edit self, edit disk: Disk, deadline: Int) {
   }
 
   while @is_waiting() {
+    // No write so far has lost a byte, or touched another file.
     invariant @has_flushed(old self, old disk.platter, disk.platter)
     invariant ((old self).is_waiting() and @written_sectors > old @written_sectors)
       or (disk.clock == old disk.clock and identical(self, old self))
