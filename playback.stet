@@ -463,9 +463,13 @@ pub fn Volume.remove(edit self, name: Str) fails FileError {
     stays_ready(old @files, @files, name, each.file)
   }
 
-  written = @uploads.first_where(upload => upload.name == name)?.written_sectors
-  @scheduler.erase(file.layout, written else file.layout.sectors)
-  @uploads.retain(upload => upload.name != name)
+  written: Size = if @uploads.find_where(upload => upload.name == name) is some(at) {
+    @uploads.remove(at).written_sectors
+  } else {
+    file.layout.sectors
+  }
+
+  @scheduler.erase(file.layout, written)
   file.layout.release(edit @space)
 }
 
