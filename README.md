@@ -95,7 +95,7 @@ These hold on any data sheet, and after any series of calls. The next two sectio
 - **Files never overlap,** and no free sector is lost.
 - **A file is placed by its rate.** It's in runs of whole blocks, in zones that are fast enough to play it alone. A demanding file gets the outermost gaps that can hold and feed a block, and any other file the innermost. A valid new file is refused only if the outermost zone is too slow for it, or such gaps can't hold all of it.
 - **A refusal gives a true reason,** such as a name that's missing or taken, a track that's still uploading, or a file that's playing or too fast.
-- **An upload's buffer** is only as long as the bytes that it has taken and their padding, and never longer than the size that it was given, rounded up to a sector.
+- **An upload's buffer** holds no more than the bytes that it has taken, and their padding.
 - **A stream's buffer** is at most two rounds of its data, each rounded up to a sector.
 - **The simulated disk** has its data sheet's zones and times, with the longest tracks outermost. It never takes longer than its stated timing, and reads back what was written. A data sheet and settings are accepted exactly when they're within the limits in NOTES.md, and a round has time to read a sector.
 - **No index, sum or division in the package can panic, and every loop ends.**
@@ -112,7 +112,7 @@ These hold on any data sheet, and after any series of calls. The next two sectio
 - Which error `Volume.new` gives, and `create` for an impossible size or rate. The times in a `busy` refusal, and what `info`, `names`, `promised` and `free_bytes` report.
 - How fast an upload goes, beyond a sector a round, and that uploads take turns.
 - That an upload of many rounds gets to its end, and that any upload does if a round is shorter than `settle + stroke + 2 * rotation`.
-- That `remove` frees a file's memory, and that an upload allocates little beyond its buffer's bytes. test/memory.stet measures the whole program's peak.
+- That `remove` frees a file's memory, that an upload's buffer stops at `upload_buffer`, and that an upload allocates little else. test/memory.stet measures the whole program's peak.
 - That a reserve of zero changes no answer, and that no reserve changes where a file goes.
 
 tests/museum.tests runs random days on random disks against a plain model, which says where each file must go, why a call is refused, and what each player is handed while visitors pause, jump and loop, and the staff change the reserve. At the end of a day, every upload has to finish and play back. tests/turns.tests checks that no upload waits for more than a round for each of the others, even while galleries ask for all but the reserve, and test/real_time.stet that uploads don't delay a delivery by the real clock. test/full_size.stet times a full-length film: with its two tracks, 90 minutes (6.8 GB) took 4 seconds to upload and 6 to play in 12 galleries, in about as much memory as the files. It then loops it on a full disk, and checks that no gallery loses a block to another film's upload in the reserve, or to a kiosk's controls.
