@@ -297,6 +297,15 @@ pub fn Volume.new(model: DiskModel, settings: Settings = Settings {}) -> Volume 
   shape = Geometry.new(model) catch problem { fail :bad_disk(problem) }
   round = RoundLength.of(settings.round.micros()) else fail :bad_round
   timing = shape.timing
+
+  // One sector needs no track switch. Saying so keeps the search short in an importer's release.
+  prove timing.share(shape.zones[0], 1)
+    == timing.settle + timing.rotation + timing.rotation.ceil_div(shape.zones[0].sectors_per_track)
+
+  // It's the data sheet's outermost zone.
+  prove timing.rotation == turn
+    and shape.zones[0].sectors_per_track == model.zones[0].sectors_per_track
+
   if timing.sweep_travel() + timing.share(shape.zones[0], 1) > round { fail :round_too_short }
   if settings.upload_buffer < 1 { fail :bad_upload_buffer }
 
@@ -540,6 +549,7 @@ pub fn Volume.play(
 fn Volume.layouts_of(self, film: Str, tracks: [Str]) -> List<Frozen<Layout>> fails Refusal {
   claim succeeds == (@is_ready(film) and every name in tracks { @is_ready(name) })
   claim if succeeds { @are_layouts_of(result, film, tracks) }
+  claim if fails { (fails :not_found(_)) or (fails :still_uploading(_)) }
   claim if fails :not_found(name) { (name == film or tracks.has(name)) and not @files.has(name) }
   claim if fails :still_uploading(name) {
     (name == film or tracks.has(name)) and @files.has(name) and not @is_ready(name)

@@ -592,6 +592,11 @@ fn send_to_back(edit uploads: [Upload], at: Size) {
   prove every i, before in old uploads {
     identical(before, uploads[if i < at { i } else if i == at { last } else { i - 1 }])
   }
+
+  // And this says where each one came from.
+  prove every i, after in uploads {
+    identical(after, (old uploads)[if i < at { i } else if i == last { at } else { i + 1 }])
+  }
 }
 
 // Each upload has room of its own on this disk, and what it has written is still there.
