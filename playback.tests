@@ -1,24 +1,7 @@
 import random
 import ./src/platter { page_size }
 import ./src/samples { contents, small_disk }
-
-// With rounds of 100ms, a rate of 5,120 is a sector a round.
-fn small_volume(pace: Pace = :worst) -> Volume {
-  Volume.new(small_disk(), Settings { round: 100ms, demanding_rate: 100_000, pace })
-}
-
-fn Volume.pass_round(edit self) -> RoundReport {
-  @run_round((_, _) => {})
-}
-
-fn Volume.store(edit self, name: Str, bytes: [u8], rate: Int) {
-  upload = @create(name, bytes.size, rate)
-  var sent = 0
-  while not @is_ready(name) {
-    sent += @write(upload, bytes[sent..])
-    _ = @pass_round()
-  }
-}
+import ./tests/helpers { pass_round, play_through, small_volume, store }
 
 test "impossible settings are refused" {
   expect Volume.new(DiskModel { ..small_disk(), zones: [] }) fails :bad_disk(:no_zones)
@@ -34,7 +17,7 @@ test "the disk goes at the pace that the settings give" {
   var volume = small_volume(pace)
   film = volume.create("film", 1, 100_000)
   _ = volume.write(film, "a")
-  expect volume.pass_round().uploading == time
+  expect pass_round(edit volume).uploading == time
 }
 
 test "demanding files go outside and the others inside, whichever comes first" {
@@ -76,10 +59,10 @@ test "a file is ready once a round has written its last byte" {
   var volume = small_volume()
   audio = volume.create("audio", 3, 5120)
   expect volume.write(audio, "ab") == 2
-  _ = volume.pass_round()
+  _ = pass_round(edit volume)
   expect volume.write(audio, "cd") fails :too_many_bytes
   expect volume.write(audio, "c") == 1 and not volume.is_ready("audio")
-  _ = volume.pass_round()
+  _ = pass_round(edit volume)
   expect volume.is_ready("audio") and volume.write(audio, "") == 0
   expect volume.write(audio, "d") fails :too_many_bytes
   volume.remove("audio")
@@ -88,12 +71,12 @@ test "a file is ready once a round has written its last byte" {
 
 test "removing a file or an unfinished upload frees its room" {
   var volume = small_volume()
-  volume.store("film", contents(50_000, 0), 200_000)
+  store(edit volume, "film", contents(50_000, 0), 200_000)
   audio = volume.create("audio", 1000, 5120)
   _ = volume.write(audio, contents(1000, 0))
   volume.remove("film")
   volume.remove("audio")
-  expect volume.pass_round().uploading == 0s
+  expect pass_round(edit volume).uploading == 0s
   expect volume.names().is_empty() and volume.free_bytes() == 6000 * 512
   expect volume.remove("film") fails :not_found
 }
@@ -116,7 +99,7 @@ test "the disk only takes memory where there's a file" (seed: u64) {
       size = 1 + rng.below(1 << rng.below(20))
       upload = volume.create(name, size, 1 + rng.below(200_000)) catch :no_space { continue }
       _ = volume.write(upload, contents(min(size, rng.below(2 * size)), step))
-      for _ in 0..rng.below(3) { _ = volume.pass_round() }
+      for _ in 0..rng.below(3) { _ = pass_round(edit volume) }
     }
 
     expect volume.scheduler.disk.platter.pages.all((page, _) => volume.has_a_file_in(page))
@@ -126,24 +109,18 @@ test "the disk only takes memory where there's a file" (seed: u64) {
 test "a film and its tracks play back what was uploaded" {
   var volume = small_volume(each(Pace.all))
   files = [contents(300_001, 0), contents(50_000, 1), contents(2999, 2)]
-  volume.store("film", files[0], 300_000)
-  volume.store("signing", files[1], 50_001)
-  volume.store("audio", files[2], 3333)
+  store(edit volume, "film", files[0], 300_000)
+  store(edit volume, "signing", files[1], 50_001)
+  store(edit volume, "audio", files[2], 3333)
 
-  show = volume.play("film", ["signing", "audio"])
-  var played = List.filled(3, List<u8>()), rounds = 0
-  while volume.is_playing(show) {
-    _ = volume.run_round((cue, bytes) => played[cue.track].extend(bytes))
-    rounds += 1
-  }
-
-  expect played == files and rounds == 1 + 11
-  expect volume.promised() == 0s and not volume.stop(show)
+  played = play_through(edit volume, "film", ["signing", "audio"])
+  expect played.tracks == files and played.rounds == 1 + 11
+  expect volume.promised() == 0s and not volume.stop(played.show)
 }
 
 test "a film doesn't start without one of its tracks" {
   var volume = small_volume()
-  volume.store("film", contents(200_000, 0), 1_024_000)
+  store(edit volume, "film", contents(200_000, 0), 1_024_000)
   _ = volume.create("audio", 1000, 5120)
   expect volume.play("film", ["film", "signing"]) fails :not_found("signing")
   expect volume.play("film", ["audio"]) fails :still_uploading("audio")
@@ -153,8 +130,8 @@ test "a film doesn't start without one of its tracks" {
 
 test "a file can't be removed from under its stream" {
   var volume = small_volume()
-  volume.store("film", contents(5000, 0), 5120)
-  volume.store("audio", contents(5000, 1), 5120)
+  store(edit volume, "film", contents(5000, 0), 5120)
+  store(edit volume, "audio", contents(5000, 1), 5120)
   show = volume.play("film")
   expect volume.remove("film") fails :in_use
   expect volume.remove("audio") succeeds
@@ -164,12 +141,12 @@ test "a file can't be removed from under its stream" {
 
 test "a short track can't be removed until its whole playback ends" {
   var volume = small_volume()
-  volume.store("film", contents(3 * 512, 0), 5120)
-  volume.store("audio", contents(512, 1), 5120)
+  store(edit volume, "film", contents(3 * 512, 0), 5120)
+  store(edit volume, "audio", contents(512, 1), 5120)
   _ = volume.play("film", ["audio"])
   for _ in 0..1 + 3 {
     expect volume.remove("audio") fails :in_use
-    _ = volume.pass_round()
+    _ = pass_round(edit volume)
   }
 
   expect volume.remove("audio") succeeds
@@ -184,15 +161,14 @@ test "the largest disk can be one file" {
   var volume = Volume.new(model, Settings { round: 1s, upload_buffer: 4096 })
   archive = volume.create("archive", 1 << 49, 1 << 20)
   expect volume.free_bytes() == 0 and volume.write(archive, contents(5000, 0)) == 4096
-  expect volume.pass_round().uploading > 0s
+  expect pass_round(edit volume).uploading > 0s
   volume.remove("archive")
 
   // A slow file goes at the far end.
-  volume.store("audio", contents(700, 0), 1000)
-  var played = List<u8>()
-  _ = volume.play("audio")
-  for _ in 0..2 { _ = volume.run_round((_, bytes) => played.extend(bytes)) }
-  expect played == contents(700, 0) and volume.info("audio")?.runs[0].first_sector == (1 << 40) - 2
+  store(edit volume, "audio", contents(700, 0), 1000)
+  played = play_through(edit volume, "audio")
+  expect played.tracks[0] == contents(700, 0) and played.rounds == 1 + 1
+  expect volume.info("audio")?.runs[0].first_sector == (1 << 40) - 2
 }
 
 type Few = Int where 1 <= it <= 50
@@ -231,13 +207,11 @@ test "a file is stored and played in the shortest round that its disk allows" (
   var sent = 0
   for _ in 0..3 {
     sent += volume.write(audio, bytes[sent..])
-    _ = volume.pass_round()
+    _ = pass_round(edit volume)
   }
 
-  show = volume.play("audio")
-  var played = List<u8>()
-  for _ in 0..1 + 3 { _ = volume.run_round((_, block) => played.extend(block)) }
-  expect played == bytes and not volume.is_playing(show)
+  played = play_through(edit volume, "audio")
+  expect played.tracks[0] == bytes and played.rounds == 1 + 3
 }
 
 test "files that haven't been given bytes yet don't hold up a short upload" {
@@ -245,20 +219,20 @@ test "files that haven't been given bytes yet don't hold up a short upload" {
   film = volume.create("film", 1_400_000, 102_400)
   audio = volume.create("audio", 1000, 5120)
   for i in 0..10 { _ = volume.create("later {i}", 1000, 5120) }
-  for _ in 0..each(0..12) { _ = volume.pass_round() }
+  for _ in 0..each(0..12) { _ = pass_round(edit volume) }
 
   _ = volume.write(film, contents(1_400_000, 0))
   _ = volume.write(audio, contents(1000, 1))
-  for _ in 0..2 { _ = volume.pass_round() }
+  for _ in 0..2 { _ = pass_round(edit volume) }
   expect volume.is_ready("audio") and not volume.is_ready("film")
 }
 
 test "uploads take turns in the gaps between showings of a clip" {
   var volume = small_volume()
-  volume.store("clip", contents(2 * 700 * 512, 0), 700 * 5120)
+  store(edit volume, "clip", contents(2 * 700 * 512, 0), 700 * 5120)
   film = volume.create("film", 1_000_000, 102_400)
   audio = volume.create("audio", 1000, 5120)
-  for _ in 0..each(0, 1) { _ = volume.pass_round() }
+  for _ in 0..each(0, 1) { _ = pass_round(edit volume) }
 
   _ = volume.write(film, contents(1_000_000, 1))
   _ = volume.write(audio, contents(1000, 2))
@@ -266,8 +240,8 @@ test "uploads take turns in the gaps between showings of a clip" {
   // The clip has three rounds in every four to itself.
   for _ in 0..2 {
     _ = volume.play("clip")
-    for _ in 0..3 { expect volume.pass_round().uploading == 0s }
-    expect volume.pass_round().uploading > 0s
+    for _ in 0..3 { expect pass_round(edit volume).uploading == 0s }
+    expect pass_round(edit volume).uploading > 0s
   }
 
   expect volume.is_ready("audio")

@@ -1,6 +1,8 @@
 // A playback's controls, on the desktop disk with its default rounds of 500ms.
 
-import playback { Busy, Pace, Playback, Settings, Volume }
+import playback { Busy, Playback, Volume }
+import ../src/samples { contents }
+import ./helpers { stocked_volume, store }
 
 // A block that was handed over.
 data Block { track: Int, offset: Int, size: Int, is_last: Bool }
@@ -11,20 +13,6 @@ fn film(offset: Int) -> Block {
 
 fn signing(offset: Int) -> Block {
   Block { track: 1, offset, size: 125_000, is_last: offset == 125_000 }
-}
-
-// The film has four blocks, and the signing has two.
-fn stocked_volume(pace: Pace = :typical) -> Volume {
-  var volume = Volume.new(playback.desktop_disk(), Settings { pace })
-  store(edit volume, "film", 2_000_000, 1_000_000)
-  store(edit volume, "signing", 250_000, 250_000)
-  volume
-}
-
-fn store(edit volume: Volume, name: Str, size: Size, rate: Int) {
-  upload = volume.create(name, size, rate)
-  expect volume.write(upload, List.filled(size, u8(1))) == size
-  _ = run(edit volume, 1)
 }
 
 // Runs some rounds, and returns the blocks of each, in the order of their tracks.
@@ -194,7 +182,7 @@ test "looping can be switched on just before the last round" {
 
 test "a clip that's shorter than a round is handed over once a lap" {
   var volume = stocked_volume()
-  store(edit volume, "clip", 100, 1000)
+  store(edit volume, "clip", contents(100, 0), 1000, in_rounds: 1)
   clip = Block { track: 0, offset: 0, size: 100, is_last: true }
   alone = volume.play("clip", is_looping: true)
   expect volume.status(alone)?.length == 500ms
@@ -209,7 +197,7 @@ test "a clip that's shorter than a round is handed over once a lap" {
 }
 
 test "on a full disk, playbacks keep their places through laps, pauses and jumps" {
-  var volume = stocked_volume(:worst)
+  var volume = stocked_volume(pace: :worst)
   shows = List.filled_by(32, _ => volume.play("film", is_looping: true))
   busy = Busy { needed: 513_991us, round: 500ms }
   _ = run(edit volume, 1)
@@ -255,7 +243,7 @@ fn lap_of(sizes: [Int]) -> List<List<Block>> {
 test "a sound that's cut to whole rounds loops without a silent one" {
   var volume = Volume.new(playback.desktop_disk())
   room = volume.free_bytes()
-  store(edit volume, "sound", 16_538, 11_025)
+  store(edit volume, "sound", contents(16_538, 0), 11_025, in_rounds: 1)
   show = volume.play("sound", is_looping: true)
   _ = run(edit volume, 1)
   for _ in 0..3 { expect run(edit volume, 3) == lap_of([5513, 5512, 5513]) }
@@ -275,7 +263,7 @@ test "a file ends with its last byte, unless it's slower than a byte a round" {
 
   (size, rate, sizes) = files[each(0..files.size)]
   var volume = Volume.new(playback.desktop_disk())
-  store(edit volume, "sound", size, rate)
+  store(edit volume, "sound", contents(size, 0), rate, in_rounds: 1)
   show = volume.play("sound")
   expect volume.status(show)?.length == sizes.size * 500ms
   _ = run(edit volume, 1)

@@ -1,22 +1,9 @@
 // The upload reserve, on the desktop disk with its default rounds of 500ms.
 
-import playback { Busy, Pace, Playback, RoundReport, Settings, Volume }
+import playback { Busy, Pace, Playback, RoundReport, Volume }
+import ./helpers { pass_round, stocked_volume }
 
 // A loop of the film adds 14,727us to the promise, and the arm's travel is 28,000us.
-fn stocked_volume(reserve: Duration, pace: Pace = :typical) -> Volume {
-  var volume = Volume.new(playback.desktop_disk(), Settings { pace })
-  store(edit volume, "film", 2_000_000, 1_000_000)
-  store(edit volume, "signing", 250_000, 250_000)
-  volume.set_upload_reserve(reserve)
-  volume
-}
-
-fn store(edit volume: Volume, name: Str, size: Size, rate: Int) {
-  upload = volume.create(name, size, rate)
-  expect volume.write(upload, List.filled(size, u8(1))) == size
-  _ = volume.run_round((_, _) => {})
-}
-
 fn start_loops(edit volume: Volume, count: Size) -> List<Playback> {
   List.filled_by(count, _ => volume.play("film", is_looping: true))
 }
@@ -57,9 +44,7 @@ test "an exact fit is admitted" {
 test "a change of the reserve counts for the very next request" {
   var volume = stocked_volume(0s)
   _ = start_loops(edit volume, 10)
-  for _ in 0..3 {
-    _ = volume.run_round((_, _) => {})
-  }
+  for _ in 0..3 { _ = pass_round(edit volume) }
 
   volume.set_upload_reserve(300ms)
   _ = start_loops(edit volume, 1)
@@ -105,23 +90,19 @@ fn upload_premiere(edit volume: Volume) -> List<Round> {
   var rounds = List<Round>(), sent = 0
   while rounds.size < 20 and not volume.is_ready("premiere") {
     sent += volume.write(upload, bytes[sent..])
-    rounds.push(run_round(edit volume))
+    var blocks = 0
+    report = volume.run_round((_, _) => { blocks += 1 })
+    rounds.push(Round { report, blocks })
   }
 
   rounds
-}
-
-fn run_round(edit volume: Volume) -> Round {
-  var blocks = 0
-  report = volume.run_round((_, _) => { blocks += 1 })
-  Round { report, blocks }
 }
 
 test "an upload finishes while the galleries loop" {
   var volume = stocked_volume(100ms, :worst)
   _ = start_loops(edit volume, 25)
   expect_busy(edit volume, 510_902us)
-  _ = run_round(edit volume)
+  _ = pass_round(edit volume)
 
   rounds = upload_premiere(edit volume)
   expect volume.is_ready("premiere") and rounds.size == 5
@@ -142,7 +123,7 @@ test "uploads still have the unpromised time beyond the reserve" {
 test "a reserve that's raised on a booked disk takes nothing from the galleries" {
   var volume = stocked_volume(0s, each(Pace.all))
   loops = start_loops(edit volume, 32)
-  _ = run_round(edit volume)
+  _ = pass_round(edit volume)
   volume.set_upload_reserve(100ms)
   expect volume.upload_reserve() == 100ms and volume.promised() == 499_264us
   for round in upload_premiere(edit volume) {
@@ -161,7 +142,7 @@ test "a reserve that's raised on a booked disk takes nothing from the galleries"
     expect_busy(edit volume, volume.promised() + 14_727us + 100ms)
   }
 
-  expect 90ms < run_round(edit volume).report.uploading <= 103_825us
+  expect 90ms < pass_round(edit volume).uploading <= 103_825us
 }
 
 // The signing's reads leave the arm at the inner edge, and the upload goes at the outer one.

@@ -3,6 +3,7 @@
 
 import playback { DiskModel, Pace, Settings, UploadId, Volume, ZoneModel }
 import random
+import ./helpers { pass_round, store }
 
 // An upload whose buffer is kept full. Since the disk last wrote any of it, it has `missed` some
 // rounds that had no playback or a reserve, and the `others` have had bytes written.
@@ -23,19 +24,9 @@ fn Office.new(pace: Pace, upload_buffer: Size) -> Office {
   volume = Volume.new(sheet, Settings { round: 100ms, upload_buffer, pace })
   var office = Office { volume, bytes: List.filled(200_000, u8(1)) }
 
-  // The clip leaves too little of a round for any write.
-  office.store("clip", 70_000)
+  // The clip plays for one round, and leaves too little of it for any write.
+  store(edit office.volume, "clip", office.bytes[..70_000], 700_000)
   office
-}
-
-// Stores a file that plays for one round.
-fn Office.store(edit self, name: Str, size: Size) {
-  upload = @volume.create(name, size, 10 * size)
-  var sent = 0
-  while not @volume.is_ready(name) {
-    sent += @volume.write(upload, @bytes[sent..size])
-    _ = @volume.run_round((_, _) => {})
-  }
 }
 
 fn Office.start_sending(edit self, name: Str, upload: UploadId) {
@@ -44,7 +35,7 @@ fn Office.start_sending(edit self, name: Str, upload: UploadId) {
 }
 
 fn Office.run_round(edit self) {
-  report = @volume.run_round((_, _) => {})
+  report = pass_round(edit @volume)
 
   // A full buffer only takes more bytes if some have left it.
   var served = Set<Text>()
@@ -94,7 +85,10 @@ test "with a reserve, every upload keeps moving however many galleries ask" (
   var rng = random.new(seed)
   var office = Office.new(pace, 20_000 + rng.below(150_000))
   films = List.filled_by(6, i => "film {i}")
-  for film in films { office.store(film, 1 + rng.below(30_000)) }
+  for film in films {
+    size = 1 + rng.below(30_000)
+    store(edit office.volume, film, office.bytes[..size], 10 * size)  // It plays for one round.
+  }
 
   // That's a seek across the disk and two turns.
   office.volume.set_upload_reserve(25ms)

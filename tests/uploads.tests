@@ -4,17 +4,7 @@ import playback { Settings, Volume }
 import random
 import sim
 import ../src/samples { contents }
-
-fn pass_round(edit volume: Volume) {
-  _ = volume.run_round((_, _) => {})
-}
-
-fn play_through(edit volume: Volume, name: Str) -> List<u8> {
-  show = volume.play(name)
-  var played = List<u8>()
-  while volume.is_playing(show) { _ = volume.run_round((_, bytes) => played.extend(bytes)) }
-  played
-}
+import ./helpers { pass_round, play_through, store }
 
 test "a canceled upload can't write into its replacement" {
   var volume = Volume.new(playback.desktop_disk())
@@ -25,10 +15,10 @@ test "a canceled upload can't write into its replacement" {
   expect volume.write(second, "BBBB") == 4
   expect volume.write(first, "AAAA") fails :canceled
 
-  pass_round(edit volume)
+  _ = pass_round(edit volume)
   expect not volume.is_ready("x") and volume.write(second, "CCCC") == 4
-  pass_round(edit volume)
-  expect volume.is_ready("x") and play_through(edit volume, "x") == "BBBBCCCC".bytes
+  _ = pass_round(edit volume)
+  expect volume.is_ready("x") and play_through(edit volume, "x").tracks[0] == "BBBBCCCC".bytes
 }
 
 test "an upload is answered as usual until its file is removed, and then always as canceled" {
@@ -36,7 +26,7 @@ test "an upload is answered as usual until its file is removed, and then always 
   upload = volume.create("y", 8, 1000)
   expect volume.create("y", 8, 1000) fails :name_taken
   expect volume.write(upload, "12345678") == 8
-  pass_round(edit volume)
+  _ = pass_round(edit volume)
   expect volume.write(upload, "9") fails :too_many_bytes
   expect volume.write(upload, "") == 0
 
@@ -67,7 +57,7 @@ test "an upload asks for memory only as it takes bytes, up to its buffer" (seed:
 
     // This counts what has been freed, so a list that doubles comes to four times its size.
     expect allocated < 4000 + 4 * min(2 * taken, upload_buffer)
-    if rng.below(3) == 0 { pass_round(edit volume) }
+    if rng.below(3) == 0 { _ = pass_round(edit volume) }
   }
 }
 
@@ -75,12 +65,10 @@ test "removing a file leaves the files on either side as they were" {
   var volume = Volume.new(playback.desktop_disk())
   files = [contents(1000, 0), contents(10_000_000, 1), contents(1000, 2)]
   for i, bytes in files {
-    upload = volume.create("file {i}", bytes.size, 1_000_000)
-    expect volume.write(upload, bytes) == bytes.size
-    pass_round(edit volume)
+    store(edit volume, "file {i}", bytes, 1_000_000, in_rounds: 1)
   }
 
   volume.remove("file 1")
-  expect play_through(edit volume, "file 0") == files[0]
-  expect play_through(edit volume, "file 2") == files[2]
+  expect play_through(edit volume, "file 0").tracks[0] == files[0]
+  expect play_through(edit volume, "file 2").tracks[0] == files[2]
 }
