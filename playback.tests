@@ -81,6 +81,18 @@ test "removing a file or an unfinished upload frees its room" {
   expect volume.remove("film") fails :not_found
 }
 
+test "removing a file leaves the files on either side as they were" {
+  var volume = Volume.new(desktop_disk())
+  files = [contents(1000, 0), contents(10_000_000, 1), contents(1000, 2)]
+  for i, bytes in files {
+    store(edit volume, "file {i}", bytes, 1_000_000, in_rounds: 1)
+  }
+
+  volume.remove("file 1")
+  expect play_through(edit volume, "file 0").tracks[0] == files[0]
+  expect play_through(edit volume, "file 2").tracks[0] == files[2]
+}
+
 fn Volume.has_a_file_in(self, page: Int) -> Bool {
   @files.any((_, file) => file.layout.runs.any(run => {
     run.span.first_sector() * 512 < (page + 1) * page_size
@@ -212,37 +224,4 @@ test "a file is stored and played in the shortest round that its disk allows" (
 
   played = play_through(edit volume, "audio")
   expect played.tracks[0] == bytes and played.rounds == 1 + 3
-}
-
-test "files that haven't been given bytes yet don't hold up a short upload" {
-  var volume = small_volume()
-  film = volume.create("film", 1_400_000, 102_400)
-  audio = volume.create("audio", 1000, 5120)
-  for i in 0..10 { _ = volume.create("later {i}", 1000, 5120) }
-  for _ in 0..each(0..12) { _ = pass_round(edit volume) }
-
-  _ = volume.write(film, contents(1_400_000, 0))
-  _ = volume.write(audio, contents(1000, 1))
-  for _ in 0..2 { _ = pass_round(edit volume) }
-  expect volume.is_ready("audio") and not volume.is_ready("film")
-}
-
-test "uploads take turns in the gaps between showings of a clip" {
-  var volume = small_volume()
-  store(edit volume, "clip", contents(2 * 700 * 512, 0), 700 * 5120)
-  film = volume.create("film", 1_000_000, 102_400)
-  audio = volume.create("audio", 1000, 5120)
-  for _ in 0..each(0, 1) { _ = pass_round(edit volume) }
-
-  _ = volume.write(film, contents(1_000_000, 1))
-  _ = volume.write(audio, contents(1000, 2))
-
-  // The clip has three rounds in every four to itself.
-  for _ in 0..2 {
-    _ = volume.play("clip")
-    for _ in 0..3 { expect pass_round(edit volume).uploading == 0s }
-    expect pass_round(edit volume).uploading > 0s
-  }
-
-  expect volume.is_ready("audio")
 }

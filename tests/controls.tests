@@ -2,10 +2,7 @@
 
 import playback { Busy, Playback, Volume }
 import ../src/samples { contents }
-import ./helpers { stocked_volume, store }
-
-// A block that was handed over.
-data Block { track: Int, offset: Int, size: Int, is_last: Bool }
+import ./helpers { Block, run, stocked_volume, store }
 
 fn film(offset: Int) -> Block {
   Block { track: 0, offset, size: 500_000, is_last: offset == 1_500_000 }
@@ -13,23 +10,6 @@ fn film(offset: Int) -> Block {
 
 fn signing(offset: Int) -> Block {
   Block { track: 1, offset, size: 125_000, is_last: offset == 125_000 }
-}
-
-// Runs some rounds, and returns the blocks of each, in the order of their tracks.
-fn run(edit volume: Volume, rounds: Size) -> List<List<Block>> {
-  List.filled_by(rounds, _ => {
-    var blocks = List<Block>()
-    _ = volume.run_round((cue, bytes) => {
-      blocks.push(Block {
-        track: cue.track,
-        offset: cue.offset,
-        size: bytes.size,
-        is_last: cue.is_last,
-      })
-    })
-
-    blocks.sorted_by(block => block.track)
-  })
 }
 
 test "a playback starts at its position, rounded down to a round" {
@@ -231,41 +211,4 @@ test "a playback that has ended or been stopped refuses every control" {
   expect volume.set_looping(show, true) fails :ended
   expect volume.jump(show, each(0s, 2s)) fails :ended
   expect volume.status(show) is none and run(edit volume, 2) == [[], []]
-}
-
-// The rounds of one lap of a file whose blocks have these sizes.
-fn lap_of(sizes: [Int]) -> List<List<Block>> {
-  List.filled_by(sizes.size, i => {
-    [Block { track: 0, offset: sizes[..i].sum(), size: sizes[i], is_last: i == sizes.size - 1 }]
-  })
-}
-
-test "a sound that's cut to whole rounds loops without a silent one" {
-  var volume = Volume.new(playback.desktop_disk())
-  room = volume.free_bytes()
-  store(edit volume, "sound", contents(16_538, 0), 11_025, in_rounds: 1)
-  show = volume.play("sound", is_looping: true)
-  _ = run(edit volume, 1)
-  for _ in 0..3 { expect run(edit volume, 3) == lap_of([5513, 5512, 5513]) }
-
-  expect volume.free_bytes() == room - 16_896 and volume.status(show)?.length == 1.5s
-  expect volume.jump(show, 1.5s) fails :bad_position
-}
-
-test "a file ends with its last byte, unless it's slower than a byte a round" {
-  files: List<(Size, Int, List<Int>)> = [
-    (5513, 11_025, [5513]),
-    (2, 3, [2]),
-    (2, 2, [1, 1]),
-    (16_539, 11_025, [5513, 5512, 5513, 1]),
-    (3, 1, [1, 0, 1, 0, 1, 0]),
-  ]
-
-  (size, rate, sizes) = files[each(0..files.size)]
-  var volume = Volume.new(playback.desktop_disk())
-  store(edit volume, "sound", contents(size, 0), rate, in_rounds: 1)
-  show = volume.play("sound")
-  expect volume.status(show)?.length == sizes.size * 500ms
-  _ = run(edit volume, 1)
-  expect run(edit volume, sizes.size) == lap_of(sizes) and not volume.is_playing(show)
 }

@@ -50,3 +50,23 @@ pub fn play_through(edit volume: Volume, film: Str, tracks: [Str] = []) -> Playe
 
   played
 }
+
+// A block that was handed over.
+pub data Block { track: Int, offset: Int, size: Int, is_last: Bool }
+
+// Runs some rounds, and returns the blocks of each, in the order of their tracks.
+pub fn run(edit volume: Volume, rounds: Size) -> List<List<Block>> {
+  List.filled_by(rounds, _ => {
+    var blocks = List<Block>()
+    _ = volume.run_round((cue, bytes) => {
+      blocks.push(Block {
+        track: cue.track,
+        offset: cue.offset,
+        size: bytes.size,
+        is_last: cue.is_last,
+      })
+    })
+
+    blocks.sorted_by(block => block.track)
+  })
+}

@@ -3,7 +3,41 @@
 
 import playback { DiskModel, Pace, Settings, UploadId, Volume, ZoneModel }
 import random
-import ./helpers { pass_round, store }
+import ../src/samples { contents }
+import ./helpers { pass_round, small_volume, store }
+
+test "files that haven't been given bytes yet don't hold up a short upload" {
+  var volume = small_volume()
+  film = volume.create("film", 1_400_000, 102_400)
+  audio = volume.create("audio", 1000, 5120)
+  for i in 0..10 { _ = volume.create("later {i}", 1000, 5120) }
+  for _ in 0..each(0..12) { _ = pass_round(edit volume) }
+
+  _ = volume.write(film, contents(1_400_000, 0))
+  _ = volume.write(audio, contents(1000, 1))
+  for _ in 0..2 { _ = pass_round(edit volume) }
+  expect volume.is_ready("audio") and not volume.is_ready("film")
+}
+
+test "uploads take turns in the gaps between showings of a clip" {
+  var volume = small_volume()
+  store(edit volume, "clip", contents(2 * 700 * 512, 0), 700 * 5120)
+  film = volume.create("film", 1_000_000, 102_400)
+  audio = volume.create("audio", 1000, 5120)
+  for _ in 0..each(0, 1) { _ = pass_round(edit volume) }
+
+  _ = volume.write(film, contents(1_000_000, 1))
+  _ = volume.write(audio, contents(1000, 2))
+
+  // The clip has three rounds in every four to itself.
+  for _ in 0..2 {
+    _ = volume.play("clip")
+    for _ in 0..3 { expect pass_round(edit volume).uploading == 0s }
+    expect pass_round(edit volume).uploading > 0s
+  }
+
+  expect volume.is_ready("audio")
+}
 
 // An upload whose buffer is kept full. Since the disk last wrote any of it, it has `missed` some
 // rounds that had no playback or a reserve, and the `others` have had bytes written.

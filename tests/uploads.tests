@@ -3,8 +3,7 @@
 import playback { Settings, Volume }
 import random
 import sim
-import ../src/samples { contents }
-import ./helpers { pass_round, play_through, store }
+import ./helpers { pass_round, play_through }
 
 test "a canceled upload can't write into its replacement" {
   var volume = Volume.new(playback.desktop_disk())
@@ -59,16 +58,4 @@ test "an upload asks for memory only as it takes bytes, up to its buffer" (seed:
     expect allocated < 4000 + 4 * min(2 * taken, upload_buffer)
     if rng.below(3) == 0 { _ = pass_round(edit volume) }
   }
-}
-
-test "removing a file leaves the files on either side as they were" {
-  var volume = Volume.new(playback.desktop_disk())
-  files = [contents(1000, 0), contents(10_000_000, 1), contents(1000, 2)]
-  for i, bytes in files {
-    store(edit volume, "file {i}", bytes, 1_000_000, in_rounds: 1)
-  }
-
-  volume.remove("file 1")
-  expect play_through(edit volume, "file 0").tracks[0] == files[0]
-  expect play_through(edit volume, "file 2").tracks[0] == files[2]
 }
