@@ -93,6 +93,37 @@ test "removing a file leaves the files on either side as they were" {
   expect play_through(edit volume, "file 2").tracks[0] == files[2]
 }
 
+// Removing the tone leaves only zeros in the page that the two share, which frees it.
+test "a file of zeros plays on while its neighbor is removed and replaced" {
+  var volume = Volume.new(desktop_disk())
+  silence = List.filled(1000, u8(0))
+  store(edit volume, "silence", silence, 1_000_000)
+  store(edit volume, "tone", List.filled(1000, u8(7)), 1_000_000)
+  gallery = volume.play("silence", is_looping: true)
+  _ = pass_round(edit volume)
+  volume.remove("tone")
+  expect_laps(edit volume, gallery, silence)
+
+  chime = List.filled(1000, u8(9))
+  store(edit volume, "chime", chime, 1_000_000)
+  expect volume.info("chime")?.runs[0].first_sector == 2
+  show = volume.play("chime", is_looping: true)
+  expect_laps(edit volume, gallery, silence)
+  expect_laps(edit volume, show, chime)
+}
+
+// Each of the next three rounds hands the loop all of its file, as its last block.
+fn expect_laps(edit volume: Volume, show: Playback, whole: [u8]) {
+  for _ in 0..3 {
+    var blocks = List<(List<u8>, Bool)>()
+    _ = volume.run_round((cue, bytes) => {
+      if cue.playback == show { blocks.push((copy bytes, cue.is_last)) }
+    })
+
+    expect blocks == [(copy whole, true)]
+  }
+}
+
 fn Volume.has_a_file_in(self, page: Int) -> Bool {
   @files.any((_, file) => file.layout.runs.any(run => {
     run.span.first_sector() * 512 < (page + 1) * page_size
@@ -162,6 +193,25 @@ test "a short track can't be removed until its whole playback ends" {
   }
 
   expect volume.remove("audio") succeeds
+}
+
+test "a volume takes another's upload or playback for its own of that number" {
+  var a = Volume.new(desktop_disk()), b = Volume.new(desktop_disk())
+  x = a.create("x", 4, 1000)
+  y = a.create("y", 4, 1000)
+  for name in ["x", "z", "y"] { _ = b.create(name, 4, 1000) }
+  expect b.write(y, "AAAA") fails :canceled
+  expect b.write(x, "AAAA") == 4
+  _ = pass_round(edit a)
+  _ = pass_round(edit b)
+  expect b.is_ready("x") and not a.is_ready("x")
+
+  expect a.write(x, "AAAA") == 4
+  _ = pass_round(edit a)
+  on_a = a.play("x")
+  on_b = b.play("x")
+  expect b.stop(on_a)
+  expect not b.is_playing(on_b) and a.is_playing(on_a)
 }
 
 test "the largest disk can be one file" {

@@ -70,3 +70,9 @@ pub fn run(edit volume: Volume, rounds: Size) -> List<List<Block>> {
     blocks.sorted_by(block => block.track)
   })
 }
+
+// The message of a call that has to be refused.
+pub fn refusal<E: Shown>(call: fn() fails E) -> Text {
+  call() catch problem { return "{problem}" }
+  panic("the call wasn't refused")
+}

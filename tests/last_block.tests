@@ -23,6 +23,18 @@ test "a sound that's cut to whole rounds loops without a silent one" {
   expect volume.jump(show, 1.5s) fails :bad_position
 }
 
+test "a short last block takes a whole round, and a jump past its last byte still plays it" {
+  var volume = Volume.new(playback.desktop_disk())
+  store(edit volume, "clip", contents(1_200_000, 0), 1_000_000)
+  show = volume.play("clip", is_looping: true)
+  expect volume.status(show)?.length == 1.5s
+  lap = lap_of([500_000, 500_000, 200_000])
+  expect run(edit volume, 5) == [[], lap[0], lap[1], lap[2], lap[0]]
+
+  volume.jump(show, 1.4s)
+  expect run(edit volume, 2) == [[], lap[2]]
+}
+
 test "a file ends with its last byte, unless it's slower than a byte a round" {
   files: List<(Size, Int, List<Int>)> = [
     (5513, 11_025, [5513]),

@@ -1,12 +1,7 @@
 // What refusals say when they're printed.
 
 import playback { DiskModel, Settings, Volume, ZoneModel }
-import ./helpers { store }
-
-fn refusal<E: Shown>(call: fn() fails E) -> Text {
-  call() catch problem { return "{problem}" }
-  panic("the call wasn't refused")
-}
+import ./helpers { refusal, store }
 
 test "a refused call says why" {
   var volume = Volume.new(playback.desktop_disk())

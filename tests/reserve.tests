@@ -1,7 +1,7 @@
 // The upload reserve, on the desktop disk with its default rounds of 500ms.
 
 import playback { Busy, Pace, Playback, RoundReport, Volume }
-import ./helpers { pass_round, stocked_volume }
+import ./helpers { pass_round, refusal, stocked_volume, store }
 
 // A loop of the film adds 14,727us to the promise, and the arm's travel is 28,000us.
 fn start_loops(edit volume: Volume, count: Size) -> List<Playback> {
@@ -77,6 +77,25 @@ test "the reserve has no effect on which files can be created, or where they go"
   _ = reserved.create("feature", 1_000_000_000, 120_000_000)
   _ = plain.create("feature", 1_000_000_000, 120_000_000)
   expect reserved.info("feature") is some(info) and plain.info("feature") == info
+}
+
+test "an idle disk refuses a film on slow tracks, until it's stored again on fast ones" {
+  var volume = Volume.new(playback.desktop_disk())
+  film = List.filled(70_000_000, u8(1))
+  _ = volume.create("archive", 240_000_000_000, 1_000_000)
+  store(edit volume, "film", film, 70_000_000)
+  volume.remove("archive")
+  volume.set_upload_reserve(100ms)
+  expect volume.info("film")?.runs.map(run => run.zone) == [5]
+  expect volume.info("film")?.share == 409_363us and volume.promised() == 0s
+  expect refusal(() => { _ = volume.play("film") })
+    == "the disk could need 537.363ms for a round of 500ms"
+
+  volume.remove("film")
+  store(edit volume, "film", film, 70_000_000)
+  expect volume.info("film")?.runs.map(run => run.zone) == [0]
+  expect volume.play("film") succeeds
+  expect volume.promised() == 304_687us
 }
 
 // How a round of an upload went, and how many blocks were handed over in it.

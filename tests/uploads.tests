@@ -36,6 +36,24 @@ test "an upload is answered as usual until its file is removed, and then always 
   expect volume.write(upload, late) fails :canceled
 }
 
+test "slow captions take a sector for each block" {
+  var volume = Volume.new(playback.desktop_disk())
+  room = volume.free_bytes()
+  captions = volume.create("captions", 100_000, 20)
+  expect volume.free_bytes() == room - 5_120_000
+  expect volume.write(captions, List.filled(100_000, u8(1))) == 100_000
+}
+
+test "an upload's buffer is rounded up to a sector, and counts each block's padding" {
+  var volume = Volume.new(playback.desktop_disk(), Settings { upload_buffer: 1025 })
+  captions = volume.create("captions", 100_000, 20)
+  offer = List.filled(100, u8(1))
+  expect volume.write(captions, offer) == 30
+  expect volume.write(captions, offer) == 0
+  _ = pass_round(edit volume)
+  expect volume.write(captions, offer) == 30
+}
+
 test "an upload asks for memory only as it takes bytes, up to its buffer" (seed: u64) {
   var rng = random.new(seed)
   upload_buffer = [1 + rng.below(100_000), 16 << 20, Int.max_value()][rng.below(3)]
