@@ -14,12 +14,11 @@ import ./src/geometry { Geometry, Timing, sector_size }
 import ./src/layout { Layout, can_feed, has_room, most_blocks }
 import ./src/platter { Platter }
 import ./src/playhead { Playhead, block_at, is_block_at }
-import ./src/scheduler {
-  Scheduler, are_served, has_served_the_first, have_moved_on, is_apart_from, no_time_has_passed,
-}
+import ./src/scheduler { Scheduler, are_served, have_moved_on, no_time_has_passed }
 import ./src/space { Edge, FreeSpace }
 import ./src/stream { Stream, hand_over }
 import ./src/upload { Upload, complete_is_stored }
+import ./src/upload_queue { has_served_the_first, is_apart_from }
 
 // A film and its tracks. It means nothing to any volume but the one whose `play` returned it.
 pub type Playback = stream.Playback
