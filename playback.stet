@@ -14,7 +14,8 @@ import ./src/geometry { Geometry, Timing, sector_size }
 import ./src/layout { Layout, can_feed, has_room, most_blocks }
 import ./src/platter { Platter }
 import ./src/playhead { Playhead, block_at, is_block_at }
-import ./src/scheduler { Scheduler, are_served, have_moved_on, no_time_has_passed }
+import ./src/scheduler { Scheduler }
+import ./src/serving { are_served, have_moved_on, no_time_has_passed }
 import ./src/space { Edge, FreeSpace }
 import ./src/stream { Stream, hand_over }
 import ./src/upload { Upload, complete_is_stored }
