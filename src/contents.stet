@@ -1,8 +1,12 @@
-// What a file holds on the disk, and how a read or a write bears on that. It's all for proofs.
+// What a file holds on the disk, and how reading, writing and erasing bear on that. Apart from
+// `erase`, it's all for proofs.
 //
 // A byte has an `offset` in its file, and a `position` once each block is padded to whole sectors.
 
+must only panic explicitly
+
 import ./blocks { every_block_fits }
+import ./disk { Disk }
 import ./geometry { Span, sector_size }
 import ./layout { Layout }
 import ./platter { Platter, differ_only_within, is_overwritten }
@@ -57,6 +61,23 @@ spec fn has_sector(file: Layout, run: Run, sector: Int) -> Bool {
 pub spec fn differ_only_in(file: Layout, before: Platter, after: Platter) -> Bool {
   every other: Layout {
     if other.is_apart(file) { stored(other, after) == stored(other, before) }
+  }
+}
+
+// Frees the memory of a file that's being removed. Only its first `written` sectors have any, and
+// it would take long to visit the rest of a huge one.
+pub fn erase(file: Layout, written: Size, edit disk: Disk) {
+  claim disk.differs_only_in_platter(old disk)
+  claim differ_only_in(file, old disk.platter, disk.platter)
+
+  for run in file.runs {
+    count = min(run.span.count, written - run.first_block * file.block_sectors)
+    if count <= 0 { break }
+
+    span = Span { ..run.span, count }
+    spec before = disk.platter
+    disk.erase(span)
+    proof change_stays_in(file, span, before, disk.platter)
   }
 }
 

@@ -4,9 +4,9 @@
 must only panic explicitly
 
 import ./blocks { RoundLength }
-import ./contents { change_stays_in, differ_only_in, stored }
+import ./contents { differ_only_in, stored }
 import ./disk { Disk, Pace, end_of_time }
-import ./geometry { Span, Timing }
+import ./geometry { Timing }
 import ./layout { Layout }
 import ./platter { Platter }
 import ./playhead { Playhead }
@@ -162,23 +162,14 @@ pub fn Scheduler.is_reading(self, file: Frozen<Layout>) -> Bool {
   @streams.any(stream => stream.file.runs[0] == file.runs[0])
 }
 
-// Frees the memory of a file that's being removed. Only its first `written` sectors have any, and
-// it would take long to visit the rest of a huge one.
+// Only the scheduler may edit its disk, so it passes this on, for a file that no stream is reading.
 pub fn Scheduler.erase(edit self, file: Layout, written: Size) {
   proved require every stream in @streams { stream.file.is_apart(file) }
 
   claim @differs_only_in_platter(old self)
   claim differ_only_in(file, old @disk.platter, @disk.platter)
 
-  for run in file.runs {
-    count = min(run.span.count, written - run.first_block * file.block_sectors)
-    if count <= 0 { break }
-
-    span = Span { ..run.span, count }
-    spec before = @disk.platter
-    @disk.erase(span)
-    proof change_stays_in(file, span, before, @disk.platter)
-  }
+  contents.erase(file, written, edit @disk)
 }
 
 pub spec fn Scheduler.differs_only_in_platter(self, before: Scheduler) -> Bool {
