@@ -76,10 +76,6 @@ pub fn Scheduler.promised(self) -> Int {
   if @streams.is_empty() { 0 } else { @disk.timing.sweep_travel() + @shares() }
 }
 
-fn Scheduler.next_round(self) -> Size { @rounds_done + 1 }
-
-fn Scheduler.leftover(self) -> Size { @round - @promised() }
-
 fn Scheduler.shares(self) -> Int { @streams.sum(stream => stream.share) }
 
 // Streams that are running keep their shares, even if that leaves uploads less than the reserve.
@@ -143,7 +139,7 @@ pub fn Scheduler.admit(edit self, files: [Frozen<Layout>], start: Playhead) -> P
 }
 
 // The longest that a round's reads could take if these files played too.
-pub fn Scheduler.round_with(self, files: [Frozen<Layout>]) -> i128 {
+fn Scheduler.round_with(self, files: [Frozen<Layout>]) -> i128 {
   claim result
     == @disk.timing.sweep_travel()
       + @streams.sum(stream => stream.share)
@@ -152,6 +148,8 @@ pub fn Scheduler.round_with(self, files: [Frozen<Layout>]) -> i128 {
   timing = @disk.timing
   i128(timing.sweep_travel() + @shares()) + files.sum(file => i128(file.share(timing)))
 }
+
+pub fn playbacks_have_run_out() -> never { panic("the volume has started 2^56 playbacks") }
 
 // No two files share a run, so the first one tells them apart.
 pub fn Scheduler.is_reading(self, file: Frozen<Layout>) -> Bool {
@@ -298,7 +296,11 @@ pub fn Scheduler.run_round(
   RoundReport { promised: promised * 1us, reading: reading * 1us, uploading: uploading * 1us }
 }
 
-pub fn playbacks_have_run_out() -> never { panic("the volume has started 2^56 playbacks") }
+// These two can't be written out in `run_round`. It takes the type's claims to show that they're in
+// range, and claims can't prove a guard in a function that's passed an importer's closure.
+fn Scheduler.next_round(self) -> Size { @rounds_done + 1 }
+
+fn Scheduler.leftover(self) -> Size { @round - @promised() }
 
 fn clock_has_run_out() -> never {
   panic("the disk has run for 146,000 years of simulated time")
