@@ -1,6 +1,12 @@
 // A media file system on one simulated disk, which guarantees each stream its rate.
 //
 // Time passes in rounds, and only in `run_round`. Every other call takes no time on the disk.
+//
+// The types come first, and then the calls, under these headings:
+// - Setting up: desktop_disk, Volume.new
+// - Files: create, write, remove, is_ready, names, info, free_bytes
+// - Playbacks: play, pause, resume, jump, set_looping, stop, is_playing, status
+// - Rounds: run_round, promised, upload_reserve, set_upload_reserve
 
 pub module
 
@@ -39,20 +45,6 @@ pub type Pace = disk.Pace
 pub type Busy = scheduler.Busy
 pub type Cue = stream.Cue
 pub type RoundReport = scheduler.RoundReport
-
-// A 301 GB drive at 7,200 rpm, which sustains about 130 MB/s outside and 70 MB/s inside.
-pub fn desktop_disk() -> DiskModel {
-  DiskModel {
-    zones: List.filled_by(8, zone => ZoneModel {
-      tracks: 40_000,
-      sectors_per_track: 2400 - 160 * zone,
-    }),
-    rotation: 8333us,
-    settle: 2ms,
-    stroke: 14ms,
-    track_switch: 1ms,
-  }
-}
 
 pub data Settings {
   // A longer round admits more streams, but they start later and need larger buffers.
@@ -227,6 +219,23 @@ pub unique type Volume {
     }
   }
 
+// ---- Setting up ----
+
+// A 301 GB drive at 7,200 rpm, which sustains about 130 MB/s outside and 70 MB/s inside.
+pub fn desktop_disk() -> DiskModel {
+  DiskModel {
+    zones: List.filled_by(8, zone => ZoneModel {
+      tracks: 40_000,
+      sectors_per_track: 2400 - 160 * zone,
+    }),
+    rotation: 8333us,
+    settle: 2ms,
+    stroke: 14ms,
+    track_switch: 1ms,
+  }
+}
+
+// Makes an empty disk from its data sheet.
 pub fn Volume.new(model: DiskModel, settings: Settings = Settings {}) -> Volume fails SetupError {
   claim if succeeds {
     result.settings == settings
@@ -270,6 +279,8 @@ pub fn Volume.new(model: DiskModel, settings: Settings = Settings {}) -> Volume 
     scheduler: Scheduler.new(timing, settings.pace, round),
   }
 }
+
+// ---- Files ----
 
 // Sets aside room for a file of `size` bytes that plays at `rate` bytes a second. To send its
 // bytes, pass the result to `write`.
@@ -432,6 +443,33 @@ pub fn Volume.remove(edit self, name: Str) fails FileError {
   @scheduler.erase(file.layout, written)
   file.layout.release(edit @space)
 }
+
+// Whether all of the file is on the disk, so that it can play.
+pub fn Volume.is_ready(self, name: Str) -> Bool { @files.get(name) is some(file) and file.is_ready }
+
+// The names of all the files, in order, including those that are being uploaded.
+pub fn Volume.names(self) -> List<Text> { @files.keys().sorted() }
+
+pub fn Volume.info(self, name: Str) -> FileInfo? {
+  file = try @files.get(name)
+  FileInfo {
+    size: file.layout.blocks.size,
+    rate: file.layout.blocks.rate,
+    is_ready: file.is_ready,
+    runs: file.layout.runs.map(run => Extent {
+      zone: @geometry.zones.partition_point(zone => zone.first_track < run.span.zone.first_track),
+      first_sector: run.span.first_sector(),
+      sectors: run.span.count,
+    }),
+    share: file.layout.share(@geometry.timing) * 1us,
+    buffer_size: file.layout.buffer_size(),
+  }
+}
+
+// A file needs a little more than its size, and can't use a gap that's shorter than its blocks.
+pub fn Volume.free_bytes(self) -> Int { @space.sectors * sector_size }
+
+// ---- Playbacks ----
 
 // Starts a film with all of its accessibility tracks, or refuses them all. The next round fills
 // their buffers, and the one after that plays from `position`, rounded down to a whole round.
@@ -601,31 +639,7 @@ pub fn Volume.status(self, playback: Playback) -> PlaybackStatus? {
   }
 }
 
-// How much of the next round belongs to playback. Uploads may have the rest.
-pub fn Volume.promised(self) -> Duration { @scheduler.promised() * 1us }
-
-// How much of each round `play` keeps for uploads. It starts at zero.
-pub fn Volume.upload_reserve(self) -> Duration { @scheduler.reserve * 1us }
-
-// From now on, refuses any playback that would leave uploads less than `reserve` of a round.
-//
-// A write only starts if it's sure to finish. So to keep uploads moving, reserve at least the
-// disk's `settle + stroke + 2 * rotation`, which is 32,666us on the desktop disk.
-//
-// Playbacks that are already running keep their time. While `promised()` and the reserve add up to
-// more than a round, uploads have only what isn't promised, so stop playbacks until the two fit.
-pub fn Volume.set_upload_reserve(edit self, reserve: Duration) fails ReserveError {
-  claim never panics
-  claim succeeds == (0s <= reserve <= @settings.round)
-  claim if fails { identical(self, old self) } else { @upload_reserve() == reserve }
-
-  // Nothing else changes.
-  claim identical(self, Volume { ..old self, scheduler: @scheduler })
-  claim @scheduler.differs_only_in_reserve(old @scheduler)
-
-  if not 0s <= reserve <= @settings.round { fail :bad_reserve }
-  @scheduler.set_reserve(reserve.micros())
-}
+// ---- Rounds ----
 
 // Runs one round, and calls `deliver` with the bytes that each stream plays in it.
 pub fn Volume.run_round(edit self, deliver: fn(Cue, [u8])) -> RoundReport {
@@ -699,26 +713,28 @@ pub fn Volume.run_round(edit self, deliver: fn(Cue, [u8])) -> RoundReport {
   report
 }
 
-pub fn Volume.is_ready(self, name: Str) -> Bool { @files.get(name) is some(file) and file.is_ready }
+// How much of the next round belongs to playback. Uploads may have the rest.
+pub fn Volume.promised(self) -> Duration { @scheduler.promised() * 1us }
 
-// The names of all the files, in order, including those that are being uploaded.
-pub fn Volume.names(self) -> List<Text> { @files.keys().sorted() }
+// How much of each round `play` keeps for uploads. It starts at zero.
+pub fn Volume.upload_reserve(self) -> Duration { @scheduler.reserve * 1us }
 
-pub fn Volume.info(self, name: Str) -> FileInfo? {
-  file = try @files.get(name)
-  FileInfo {
-    size: file.layout.blocks.size,
-    rate: file.layout.blocks.rate,
-    is_ready: file.is_ready,
-    runs: file.layout.runs.map(run => Extent {
-      zone: @geometry.zones.partition_point(zone => zone.first_track < run.span.zone.first_track),
-      first_sector: run.span.first_sector(),
-      sectors: run.span.count,
-    }),
-    share: file.layout.share(@geometry.timing) * 1us,
-    buffer_size: file.layout.buffer_size(),
-  }
+// From now on, refuses any playback that would leave uploads less than `reserve` of a round.
+//
+// A write only starts if it's sure to finish. So to keep uploads moving, reserve at least the
+// disk's `settle + stroke + 2 * rotation`, which is 32,666us on the desktop disk.
+//
+// Playbacks that are already running keep their time. While `promised()` and the reserve add up to
+// more than a round, uploads have only what isn't promised, so stop playbacks until the two fit.
+pub fn Volume.set_upload_reserve(edit self, reserve: Duration) fails ReserveError {
+  claim never panics
+  claim succeeds == (0s <= reserve <= @settings.round)
+  claim if fails { identical(self, old self) } else { @upload_reserve() == reserve }
+
+  // Nothing else changes.
+  claim identical(self, Volume { ..old self, scheduler: @scheduler })
+  claim @scheduler.differs_only_in_reserve(old @scheduler)
+
+  if not 0s <= reserve <= @settings.round { fail :bad_reserve }
+  @scheduler.set_reserve(reserve.micros())
 }
-
-// A file needs a little more than its size, and can't use a gap that's shorter than its blocks.
-pub fn Volume.free_bytes(self) -> Int { @space.sectors * sector_size }
