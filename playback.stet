@@ -179,7 +179,7 @@ pub unique type Volume {
   }
 
   // Each stream plays a ready file.
-  claim every each in @scheduler.streams { has_ready(@files, each.file) }
+  claim every each in @scheduler.streams { has_ready(@files, each.layout) }
 
   // Only a round uses the disk, and managing files leaves the running streams alone. `remove`
   // erases its file, and has its own claim.
@@ -346,8 +346,8 @@ pub fn Volume.create(edit self, name: Str, size: Int, rate: Int) -> UploadId fai
   file = File { number, layout: Frozen.of(placed), is_ready: false, given: proof_only([]) }
   @uploads.push(Upload.new(name, file.layout, @settings.upload_buffer))
   @files[name] = file
-  prove every each in @scheduler.streams { has_ready(@files, each.file) } by {
-    stays_ready(old @files, @files, name, each.file)
+  prove every each in @scheduler.streams { has_ready(@files, each.layout) } by {
+    stays_ready(old @files, @files, name, each.layout)
   }
 
   UploadId { name, number }
@@ -397,8 +397,8 @@ pub fn Volume.write(edit self, id: UploadId, bytes: [u8]) -> Size fails FileErro
   file.given = proof_only(upload.given)
 
   // Without this, the search is long enough that it could run out in an importer's release.
-  prove every each in @scheduler.streams { has_ready(@files, each.file) } by {
-    stays_ready(old @files, @files, name, each.file)
+  prove every each in @scheduler.streams { has_ready(@files, each.layout) } by {
+    stays_ready(old @files, @files, name, each.layout)
   }
 
   taken
@@ -408,7 +408,7 @@ pub fn Volume.write(edit self, id: UploadId, bytes: [u8]) -> Size fails FileErro
 pub fn Volume.remove(edit self, name: Str) fails FileError {
   claim succeeds
     == ((old @files).get(name) is some(was)
-      and not any each in old @scheduler.streams { identical(each.file, was.layout) })
+      and not any each in old @scheduler.streams { identical(each.layout, was.layout) })
   claim if fails {
     if @files.has(name) { fails :in_use } else { fails :not_found }
   }
@@ -424,14 +424,14 @@ pub fn Volume.remove(edit self, name: Str) fails FileError {
 
   prove if @files.get(name) is some(named) {
     every each in @scheduler.streams {
-      identical(each.file, named.layout) or each.file.is_apart(named.layout)
+      identical(each.layout, named.layout) or each.layout.is_apart(named.layout)
     }
   }
 
   if @files.get(name) is some(found) and @scheduler.is_reading(found.layout) { fail :in_use }
   file = @files.swap_remove(name) else fail :not_found
-  prove every each in @scheduler.streams { has_ready(@files, each.file) } by {
-    stays_ready(old @files, @files, name, each.file)
+  prove every each in @scheduler.streams { has_ready(@files, each.layout) } by {
+    stays_ready(old @files, @files, name, each.layout)
   }
 
   written: Size = if @uploads.find_where(upload => upload.name == name) is some(at) {
@@ -703,10 +703,10 @@ pub fn Volume.run_round(edit self, deliver: fn(Cue, [u8])) -> RoundReport {
   }
 
   report = @scheduler.run_round(edit @uploads, deliver)
-  prove every each in @scheduler.streams { has_ready(@files, each.file) }
+  prove every each in @scheduler.streams { has_ready(@files, each.layout) }
   prove are_stored(@files, @scheduler.disk.platter)
   prove every upload in @uploads {
-    upload.is_waiting() or upload.is_complete() or upload.given.size < upload.file.blocks.size
+    upload.is_waiting() or upload.is_complete() or upload.given.size < upload.layout.blocks.size
   }
 
   finish_uploads(edit @uploads, edit @files)

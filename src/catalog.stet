@@ -36,7 +36,7 @@ pub spec fn are_uploading(uploads: [Upload], files: Map<Text, File>) -> Bool {
     and every i, upload in uploads {
       files.get(upload.name) is some(file)
         and not file.is_ready
-        and identical(file.layout, upload.file)
+        and identical(file.layout, upload.layout)
         and file.given == upload.given
         and every j in 0..i { uploads[j].name != upload.name }
     }
@@ -74,13 +74,13 @@ pub spec fn plays_an_upload(playing: Stream, files: Map<Text, File>) -> Bool {
   opaque
 
   any _, file in files {
-    identical(file.layout, playing.file) and file.given == playing.contents
+    identical(file.layout, playing.layout) and file.given == playing.contents
   }
 }
 
 pub proof fn ready_plays_an_upload(playing: Stream, files: Map<Text, File>, platter: Platter) {
-  require has_ready(files, playing.file), are_stored(files, platter)
-  require stored(playing.file, platter) == playing.contents
+  require has_ready(files, playing.layout), are_stored(files, platter)
+  require stored(playing.layout, platter) == playing.contents
 
   claim plays_an_upload(playing, files)
 }
@@ -148,7 +148,7 @@ proof fn marked_are_stored(
   claim are_stored(after, platter)
 
   prove every upload in uploads {
-    if upload.is_complete() { stored(upload.file, platter) == upload.given }
+    if upload.is_complete() { stored(upload.layout, platter) == upload.given }
   } by {
     complete_is_stored(upload, platter)
   }

@@ -146,14 +146,14 @@ pub spec fn Layout.costs_at_most(self, timing: Timing, share: Int) -> Bool {
 }
 
 // How many rounds the longest of the files plays for.
-pub fn most_blocks(files: [Frozen<Layout>]) -> Count {
-  require not files.is_empty()
+pub fn most_blocks(layouts: [Frozen<Layout>]) -> Count {
+  require not layouts.is_empty()
 
-  claim every file in files { file.block_count <= result }
-  claim any file in files { file.block_count == result }
+  claim every layout in layouts { layout.block_count <= result }
+  claim any layout in layouts { layout.block_count == result }
 
-  var most: Count = files[0].block_count
-  for file in files { most = max(most, file.block_count) }
+  var most: Count = layouts[0].block_count
+  for layout in layouts { most = max(most, layout.block_count) }
   most
 }
 

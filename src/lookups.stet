@@ -54,7 +54,7 @@ fn Volume.playable(self, name: Str) -> Frozen<Layout> fails Refusal {
 // Whether the named file is a track of this playback, and starts to play after the next round.
 spec fn Volume.is_starting(self, playback: Playback, track: Int, name: Str) -> Bool {
   @files.get(name) is some(file) and file.is_ready and any each in @scheduler.streams {
-    identical(each.file, file.layout)
+    identical(each.layout, file.layout)
       and each.contents == file.given
       and each.share == @share_of(name)
       and each.playback == playback

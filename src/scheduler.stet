@@ -43,11 +43,11 @@ pub type Scheduler {
   claim @reserve <= @round
 
   // No file has changed since its stream was admitted.
-  claim every stream in @streams { stored(stream.file, @disk.platter) == stream.contents }
+  claim every stream in @streams { stored(stream.layout, @disk.platter) == stream.contents }
 
   // No round has run late, or lasts longer than the blocks that play in it.
   claim @disk.clock == @rounds_done * @round and @disk.clock <= end_of_time
-  claim every stream in @streams { stream.file.blocks.round == @round }
+  claim every stream in @streams { stream.layout.blocks.round == @round }
 
   // A film and its tracks are always at the same position.
   claim are_in_step(@streams)
@@ -91,24 +91,27 @@ pub spec fn Scheduler.differs_only_in_reserve(self, before: Scheduler) -> Bool {
 
 // Starts all of the files, or none. Their first blocks are read in the next round, and play in the
 // one after.
-pub fn Scheduler.admit(edit self, files: [Frozen<Layout>], start: Playhead) -> Playback fails Busy {
-  require not files.is_empty()
+pub fn Scheduler.admit(edit self, layouts: [Frozen<Layout>], start: Playhead) -> Playback
+    fails Busy {
+  require not layouts.is_empty()
   proved require not start.is_buffered
-  proved require every file in files { file.blocks.round == @round and file.suits(@disk.timing) }
+  proved require every layout in layouts {
+    layout.blocks.round == @round and layout.suits(@disk.timing)
+  }
 
   // It's refused only if the worst case and the reserve don't fit, and a refusal changes nothing.
   spec booked = (old @disk).timing.sweep_travel() + (old @streams).sum(stream => stream.share)
-  claim fails == (booked + files.sum(file => file.share(@disk.timing)) + @reserve > @round)
+  claim fails == (booked + layouts.sum(layout => layout.share(@disk.timing)) + @reserve > @round)
   claim if fails { identical(self, old self) }
 
   // Otherwise the running streams are left alone, and each file gets one that starts with the rest.
   claim if succeeds {
-    @streams.size == old @streams.size + files.size
+    @streams.size == old @streams.size + layouts.size
       and identical(@streams[..old @streams.size], old @streams)
-      and every track, file in files {
+      and every track, layout in layouts {
         stream = @streams[old @streams.size + track]
-        identical(stream.file, file)
-          and stream.share == file.share(@disk.timing)
+        identical(stream.layout, layout)
+          and stream.share == layout.share(@disk.timing)
           and stream.playback == result
           and stream.track == track
           and stream.playhead == start
@@ -119,7 +122,7 @@ pub fn Scheduler.admit(edit self, files: [Frozen<Layout>], start: Playhead) -> P
     every stream in old @streams { stream.playback != result }
   }
 
-  needed = @round_with(files) + @reserve
+  needed = @round_with(layouts) + @reserve
   if needed > @round {
     // It takes billions of tracks to pass 64 bits, and so long a Duration already means forever.
     fail Busy { needed: (Int.of(needed) else Int.max_value()) * 1us, round: @round * 1us }
@@ -127,47 +130,49 @@ pub fn Scheduler.admit(edit self, files: [Frozen<Layout>], start: Playhead) -> P
 
   playback = Playback(@admitted)
   @admitted = Size.of(@admitted + 1) else playbacks_have_run_out()
-  for track, file in files {
+  for track, layout in layouts {
     invariant @streams.sum(stream => stream.share)
       == (old @streams).sum(stream => stream.share)
-        + files[..track].sum(each => each.share(@disk.timing))
+        + layouts[..track].sum(each => each.share(@disk.timing))
 
-    @streams.push(Stream.new(playback, track, file, @disk, start))
+    @streams.push(Stream.new(playback, track, layout, @disk, start))
   }
 
   playback
 }
 
 // The longest that a round's reads could take if these files played too.
-fn Scheduler.round_with(self, files: [Frozen<Layout>]) -> i128 {
+fn Scheduler.round_with(self, layouts: [Frozen<Layout>]) -> i128 {
   claim result
     == @disk.timing.sweep_travel()
       + @streams.sum(stream => stream.share)
-      + files.sum(file => file.share(@disk.timing))
+      + layouts.sum(layout => layout.share(@disk.timing))
 
   timing = @disk.timing
-  i128(timing.sweep_travel() + @shares()) + files.sum(file => i128(file.share(timing)))
+  i128(timing.sweep_travel() + @shares()) + layouts.sum(layout => i128(layout.share(timing)))
 }
 
 pub fn playbacks_have_run_out() -> never { panic("the volume has started 2^56 playbacks") }
 
 // No two files share a run, so the first one tells them apart.
-pub fn Scheduler.is_reading(self, file: Frozen<Layout>) -> Bool {
-  claim if every stream in @streams { identical(stream.file, file) or stream.file.is_apart(file) } {
-    result == any stream in @streams { identical(stream.file, file) }
+pub fn Scheduler.is_reading(self, layout: Frozen<Layout>) -> Bool {
+  claim if every stream in @streams {
+    identical(stream.layout, layout) or stream.layout.is_apart(layout)
+  } {
+    result == any stream in @streams { identical(stream.layout, layout) }
   }
 
-  @streams.any(stream => stream.file.runs[0] == file.runs[0])
+  @streams.any(stream => stream.layout.runs[0] == layout.runs[0])
 }
 
 // Only the scheduler may edit its disk, so it passes this on, for a file that no stream is reading.
-pub fn Scheduler.erase(edit self, file: Layout, written: Size) {
-  proved require every stream in @streams { stream.file.is_apart(file) }
+pub fn Scheduler.erase(edit self, layout: Layout, written: Size) {
+  proved require every stream in @streams { stream.layout.is_apart(layout) }
 
   claim @differs_only_in_platter(old self)
-  claim differ_only_in(file, old @disk.platter, @disk.platter)
+  claim differ_only_in(layout, old @disk.platter, @disk.platter)
 
-  contents.erase(file, written, edit @disk)
+  contents.erase(layout, written, edit @disk)
 }
 
 pub spec fn Scheduler.differs_only_in_platter(self, before: Scheduler) -> Bool {
@@ -239,7 +244,7 @@ pub fn Scheduler.run_round(
   deliver: fn(Cue, [u8]),
 ) -> RoundReport {
   proved require can_copy(uploads, @disk.timing, @disk.platter)
-  proved require every stream in @streams { is_apart_from(stream.file, uploads) }
+  proved require every stream in @streams { is_apart_from(stream.layout, uploads) }
 
   claim @rounds_done == old @rounds_done + 1
   claim @round == old @round and @disk.timing == old @disk.timing
@@ -279,10 +284,10 @@ pub fn Scheduler.run_round(
   play_blocks(@streams, deliver)
   move_on(edit @streams, edit @disk)
   prove every stream in @streams {
-    stream.file.blocks.round == @round
+    stream.layout.blocks.round == @round
       and is_paid_for(stream, @disk.timing)
-      and is_apart_from(stream.file, uploads)
-      and stored(stream.file, @disk.platter) == stream.contents
+      and is_apart_from(stream.layout, uploads)
+      and stored(stream.layout, @disk.platter) == stream.contents
   }
 
   reads_end = @disk.clock

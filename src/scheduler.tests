@@ -13,7 +13,7 @@ fn Rig.new(pace: Pace, round: RoundLength = 100_000) -> Rig {
   Rig { space: FreeSpace.new(geometry.zones), geometry, scheduler }
 }
 
-fn Rig.file(edit self, count: Int, sectors: Int, edge: Edge) -> Frozen<Layout> {
+fn Rig.layout(edit self, count: Int, sectors: Int, edge: Edge) -> Frozen<Layout> {
   @place(Blocks { size: count * sectors * 512, rate: sectors * 5120, round: 100_000 }, edge)
 }
 
@@ -21,8 +21,8 @@ fn Rig.place(edit self, blocks: Blocks, edge: Edge) -> Frozen<Layout> {
   Frozen.of(Layout.place(blocks, edge, @geometry.timing, @geometry.zones[0], edit @space))
 }
 
-fn Rig.admit(edit self, files: [Frozen<Layout>]) -> Playback {
-  @scheduler.admit(files, Playhead { length: most_blocks(files), block: 0 })
+fn Rig.admit(edit self, layouts: [Frozen<Layout>]) -> Playback {
+  @scheduler.admit(layouts, Playhead { length: most_blocks(layouts), block: 0 })
 }
 
 fn Rig.run_round(edit self) -> RoundReport {
@@ -31,15 +31,15 @@ fn Rig.run_round(edit self) -> RoundReport {
 
 // Starts an upload whose bytes are all waiting in its buffer.
 fn Rig.upload(edit self, sectors: Int) {
-  var upload = Upload.new("upload", @file(sectors, 1, :outer), sectors * 512)
+  var upload = Upload.new("upload", @layout(sectors, 1, :outer), sectors * 512)
   _ = upload.receive(List.filled(sectors * 512, u8(1)))
   @uploads.push(upload)
 }
 
 test "a film and its tracks are admitted or refused together" {
   var rig = Rig.new(:worst)
-  film = rig.file(3, 200, :outer)  // Its share is 34,060us.
-  audio = rig.file(3, 1, :inner)   // Its share is 12,500us.
+  film = rig.layout(3, 200, :outer)  // Its share is 34,060us.
+  audio = rig.layout(3, 1, :inner)   // Its share is 12,500us.
   first = rig.admit([film, audio])
   expect rig.scheduler.promised() == 6120 + 34_060 + 12_500
 
@@ -69,7 +69,7 @@ test "a round can be booked to its last microsecond" {
 
 test "a playback starts after one round, and gives its time back when it ends" {
   var rig = Rig.new(:typical)
-  _ = rig.admit([rig.file(3, 200, :outer), rig.file(2, 1, :inner)])
+  _ = rig.admit([rig.layout(3, 200, :outer), rig.layout(2, 1, :inner)])
   var rounds = List<List<(Int, Int)>>(), promises = List<Duration>()
   for _ in 0..5 {
     var played = List<(Int, Int)>()
@@ -87,8 +87,8 @@ test "a playback starts after one round, and gives its time back when it ends" {
 // In the order that they're admitted, these would send the arm across the disk seven times.
 test "a full round on the slowest disk uses nearly all of its promise, and no more" {
   var rig = Rig.new(:worst)
-  outer = rig.file(4, 1, :outer)
-  inner = rig.file(4, 1, :inner)
+  outer = rig.layout(4, 1, :outer)
+  inner = rig.layout(4, 1, :inner)
   _ = rig.admit([outer, inner, outer, inner, outer, inner, outer])
   expect rig.admit([outer]) fails Busy { .. }
 
@@ -99,7 +99,7 @@ test "a full round on the slowest disk uses nearly all of its promise, and no mo
 
 test "an upload fills the leftover time, and leaves the promise alone even if it isn't used" {
   var rig = Rig.new(each(Pace.all))
-  _ = rig.admit([rig.file(3, 200, :outer)])
+  _ = rig.admit([rig.layout(3, 200, :outer)])
   rig.upload(2000)
   report = rig.run_round()
   expect report.promised == 40_180us and report.reading < report.promised
@@ -108,7 +108,7 @@ test "an upload fills the leftover time, and leaves the promise alone even if it
 
 test "an upload waits while playback has the whole round" {
   var rig = Rig.new(:typical)
-  _ = rig.admit([rig.file(2, 700, :outer)])
+  _ = rig.admit([rig.layout(2, 700, :outer)])
   rig.upload(1)
   for _ in 0..3 { expect rig.run_round().uploading == 0s }
   expect rig.run_round().uploading > 0s and rig.uploads[0].is_complete()

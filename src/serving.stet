@@ -36,8 +36,8 @@ pub spec fn are_in_step(streams: [Stream]) -> Bool {
 
 pub spec fn is_paid_for(stream: Stream, timing: Timing) -> Bool {
   stream.share >= 0
-    and stream.file.costs_at_most(timing, stream.share)
-    and stream.file.suits(timing)
+    and stream.layout.costs_at_most(timing, stream.share)
+    and stream.layout.suits(timing)
 }
 
 pub fn play_blocks(streams: [Stream], deliver: fn(Cue, [u8])) {
@@ -70,7 +70,7 @@ pub spec fn are_served(streams: [Stream]) -> Bool {
 spec fn is_owed_a_block(stream: Stream) -> Bool {
   stream.playhead.is_buffered
     and not stream.playhead.is_paused
-    and stream.playhead.block < stream.file.block_count
+    and stream.playhead.block < stream.layout.block_count
 }
 
 // Nothing has moved the disk's clock on.
@@ -105,7 +105,7 @@ pub fn move_on(edit streams: List<Stream>, edit disk: Disk) {
 
 spec fn can_read(streams: [Stream], disk: Disk) -> Bool {
   disk.clock + promise(disk.timing, streams) <= end_of_time and every stream in streams {
-    is_paid_for(stream, disk.timing) and stored(stream.file, disk.platter) == stream.contents
+    is_paid_for(stream, disk.timing) and stored(stream.layout, disk.platter) == stream.contents
   }
 }
 

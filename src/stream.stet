@@ -21,7 +21,7 @@ type Half = first | second
 pub type Stream {
   pub readonly playback: Playback,
   pub readonly track: Size,
-  pub readonly file: Frozen<Layout>,
+  pub readonly layout: Frozen<Layout>,
   pub readonly share: Int,  // The time that each round promises it.
   pub readonly playhead: Playhead,
   pub readonly next: Span,  // The block at the playhead, or an earlier one if the file has ended.
@@ -30,27 +30,29 @@ pub type Stream {
   pub readonly contents: ProofOnly<List<u8>>,  // What its file held when it was admitted.
 }
   // The buffer is two rounds of the stream's data, each rounded up by less than a sector.
-  claim @buffer.size == 2 * @file.block_sectors * sector_size
-  claim (@buffer.size - 2 * sector_size) * 1_000_000 < 2 * @file.blocks.rate * @file.blocks.round
+  claim @buffer.size == 2 * @layout.block_sectors * sector_size
+  claim (@buffer.size - 2 * sector_size) * 1_000_000
+    < 2 * @layout.blocks.rate * @layout.blocks.round
 
-  claim @next.count == @file.block_sectors and any run in @file.runs { run.span.zone == @next.zone }
-  claim @contents.size == @file.blocks.size
-  claim if @playhead.block < @file.block_count {
-    @file.holds(@playhead.block * @file.block_sectors, @next)
+  claim @next.count == @layout.block_sectors
+    and any run in @layout.runs { run.span.zone == @next.zone }
+  claim @contents.size == @layout.blocks.size
+  claim if @playhead.block < @layout.block_count {
+    @layout.holds(@playhead.block * @layout.block_sectors, @next)
   }
 
   // Unless buffering is owed, it has the block that plays next.
-  claim if @playhead.is_buffered and @playhead.block < @file.block_count {
-    is_buffered(@file, @contents, @buffer, @half, @playhead.block)
+  claim if @playhead.is_buffered and @playhead.block < @layout.block_count {
+    is_buffered(@layout, @contents, @buffer, @half, @playhead.block)
   }
 
-spec fn is_buffered(file: Layout, contents: [u8], buffer: [u8], half: Half, block: Int) -> Bool {
+spec fn is_buffered(layout: Layout, contents: [u8], buffer: [u8], half: Half, block: Int) -> Bool {
   opaque
 
-  0 <= block < file.block_count and {
-    start = file.blocks.start(block)
+  0 <= block < layout.block_count and {
+    start = layout.blocks.start(block)
     place = if half is :first { 0 } else { buffer.size / 2 }
-    every offset in start..file.blocks.start(block + 1) {
+    every offset in start..layout.blocks.start(block + 1) {
       buffer.get(place + offset - start) == contents.get(offset)
     }
   }
@@ -59,26 +61,26 @@ spec fn is_buffered(file: Layout, contents: [u8], buffer: [u8], half: Half, bloc
 pub fn Stream.new(
   playback: Playback,
   track: Size,
-  take file: Frozen<Layout>,
+  take layout: Frozen<Layout>,
   disk: Disk,
   playhead: Playhead,
 ) -> Stream {
   proved require not playhead.is_buffered
 
-  claim identical(result.file, file) and result.contents == stored(file, disk.platter)
+  claim identical(result.layout, layout) and result.contents == stored(layout, disk.platter)
   claim result.playback == playback and result.track == track and result.playhead == playhead
-  claim result.share == file.share(disk.timing)
+  claim result.share == layout.share(disk.timing)
 
-  contents: ProofOnly<List<u8>> = proof_only(stored(file, disk.platter))
-  share = file.share(disk.timing)
-  next = file.block_span(if playhead.block < file.block_count { playhead.block } else { 0 })
-  buffer = List.filled(file.buffer_size(), u8(0))
-  Stream { playback, track, file, share, playhead, next, buffer, half: :second, contents }
+  contents: ProofOnly<List<u8>> = proof_only(stored(layout, disk.platter))
+  share = layout.share(disk.timing)
+  next = layout.block_span(if playhead.block < layout.block_count { playhead.block } else { 0 })
+  buffer = List.filled(layout.buffer_size(), u8(0))
+  Stream { playback, track, layout, share, playhead, next, buffer, half: :second, contents }
 }
 
 // The same stream, wherever its playhead is.
 pub spec fn Stream.is_same_as(self, other: Stream) -> Bool {
-  identical(@file, other.file)
+  identical(@layout, other.layout)
     and @playback == other.playback
     and @track == other.track
     and @contents == other.contents
@@ -86,7 +88,7 @@ pub spec fn Stream.is_same_as(self, other: Stream) -> Bool {
 }
 
 // Whether its file reaches as far as the playhead.
-fn Stream.has_block(self) -> Bool { @playhead.block < @file.block_count }
+fn Stream.has_block(self) -> Bool { @playhead.block < @layout.block_count }
 
 // Whether it's handed a block in the next round.
 pub fn Stream.is_due(self) -> Bool { @playhead.is_due() and @has_block() }
@@ -98,13 +100,13 @@ pub fn Stream.set_playhead(edit self, playhead: Playhead) {
 
   claim @is_same_as(old self) and @playhead == playhead
 
-  if playhead.block < @file.block_count { @next = @file.block_span(playhead.block) }
+  if playhead.block < @layout.block_count { @next = @layout.block_span(playhead.block) }
   @playhead = playhead
 }
 
 // Does any buffering that's owed.
 pub fn Stream.load(edit self, edit disk: Disk) {
-  proved require disk.can_transfer(@next), stored(@file, disk.platter) == @contents
+  proved require disk.can_transfer(@next), stored(@layout, disk.platter) == @contents
 
   claim is_topped_up(old self, self)
 
@@ -120,19 +122,19 @@ pub fn Stream.load(edit self, edit disk: Disk) {
 
   // The block that was read before it may still be playing, and stays in the buffer.
   claim every block: Int {
-    if is_buffered(@file, @contents, old @buffer, old @half, block) {
-      is_buffered(@file, @contents, @buffer, old @half, block)
+    if is_buffered(@layout, @contents, old @buffer, old @half, block) {
+      is_buffered(@layout, @contents, @buffer, old @half, block)
     }
   }
 
   if @has_unread() {
-    proof block_is_contiguous(@file, @playhead.block)
-    proof span_has_bytes(@file, @playhead.block * @file.block_sectors, @next, disk.platter)
+    proof block_is_contiguous(@layout, @playhead.block)
+    proof span_has_bytes(@layout, @playhead.block * @layout.block_sectors, @next, disk.platter)
     @half = if @half is :first { :second } else { :first }
     at = @half_start()
     size = @buffer.size / 2
     disk.read(@next, edit @buffer[at..at + size])
-    prove is_buffered(@file, @contents, @buffer, @half, @playhead.block)
+    prove is_buffered(@layout, @contents, @buffer, @half, @playhead.block)
   }
 
   @playhead.is_buffered = true
@@ -156,20 +158,20 @@ pub fn Stream.play(self, deliver: fn(Cue, [u8])) {
 
 fn Stream.cue(self) -> Cue {
   block = @playhead.block
-  offset = @file.blocks.start(block)
-  Cue { playback: @playback, track: @track, offset, is_last: block + 1 == @file.block_count }
+  offset = @layout.blocks.start(block)
+  Cue { playback: @playback, track: @track, offset, is_last: block + 1 == @layout.block_count }
 }
 
 fn Stream.bytes(self) -> [u8] {
   proved require @is_due()
 
-  spec start = @file.blocks.start(@playhead.block)
+  spec start = @layout.blocks.start(@playhead.block)
 
-  claim result.size == @file.blocks.start(@playhead.block + 1) - start
+  claim result.size == @layout.blocks.start(@playhead.block + 1) - start
   claim appears_at(@contents, result, start)
 
   block = @playhead.block
-  @buffer[@half_start()..][..@file.blocks.start(block + 1) - @file.blocks.start(block)]
+  @buffer[@half_start()..][..@layout.blocks.start(block + 1) - @layout.blocks.start(block)]
 }
 
 // Claims can't name a closure's calls, so every delivery goes through here.
@@ -177,12 +179,12 @@ pub fn hand_over(cue: Cue, bytes: [u8], deliver: fn(Cue, [u8])) { deliver(cue, b
 
 // The cue and the bytes are those of this block of the stream.
 pub spec fn Stream.is_block(self, block: Int, cue: Cue, bytes: [u8]) -> Bool {
-  0 <= block < @file.block_count
+  0 <= block < @layout.block_count
     and cue.playback == @playback
     and cue.track == @track
-    and cue.offset == @file.blocks.start(block)
-    and cue.is_last == (block == @file.block_count - 1)
-    and cue.offset + bytes.size == @file.blocks.start(block + 1)
+    and cue.offset == @layout.blocks.start(block)
+    and cue.is_last == (block == @layout.block_count - 1)
+    and cue.offset + bytes.size == @layout.blocks.start(block + 1)
     and appears_at(@contents, bytes, cue.offset)
 }
 
@@ -195,7 +197,7 @@ fn Stream.half_start(self) -> Size {
 pub proof fn player_is_fed(stream: Stream, block: Int, cue: Cue, bytes: [u8]) {
   require stream.is_block(block, cue, bytes)
 
-  spec blocks = stream.file.blocks
+  spec blocks = stream.layout.blocks
   spec received = cue.offset + bytes.size
 
   claim if cue.is_last {
@@ -216,7 +218,7 @@ pub proof fn player_is_fed(stream: Stream, block: Int, cue: Cue, bytes: [u8]) {
 pub proof fn no_block_is_empty(stream: Stream, block: Int, cue: Cue, bytes: [u8]) {
   require stream.is_block(block, cue, bytes)
 
-  spec blocks = stream.file.blocks
+  spec blocks = stream.layout.blocks
 
   claim if blocks.round * blocks.rate >= 1_000_000 {
     bytes.size >= 1 and cue.is_last == (cue.offset + bytes.size == blocks.size)
@@ -228,7 +230,7 @@ pub proof fn no_block_is_empty(stream: Stream, block: Int, cue: Cue, bytes: [u8]
 pub proof fn block_starts_on_time(stream: Stream, block: Int, cue: Cue, bytes: [u8]) {
   require stream.is_block(block, cue, bytes)
 
-  spec blocks = stream.file.blocks
+  spec blocks = stream.layout.blocks
 
   claim (cue.offset - 1) * 1_000_000 < block * blocks.round * blocks.rate <= cue.offset * 1_000_000
 }

@@ -7,12 +7,12 @@ test "a block stays in the buffer while the next one is read, even between laps"
   geometry = Geometry.new(small_disk())
   var disk = Disk.new(geometry.timing, :typical), space = FreeSpace.new(geometry.zones)
   blocks = Blocks { size: 1300, rate: 6000, round: 100_000 }
-  file = Layout.place(blocks, :outer, geometry.timing, geometry.zones[0], edit space)
+  layout = Layout.place(blocks, :outer, geometry.timing, geometry.zones[0], edit space)
   for block in 0..3 {
-    disk.write(file.block_span(block), List.filled(1024, u8(block + 1)))
+    disk.write(layout.block_span(block), List.filled(1024, u8(block + 1)))
   }
 
-  var stream = Stream.new(Playback(7), 1, Frozen.of(file), disk, Playhead {
+  var stream = Stream.new(Playback(7), 1, Frozen.of(layout), disk, Playhead {
     length: 3,
     block: 0,
     is_looping: true,

@@ -12,7 +12,7 @@ import ./ring { Ring }
 
 pub type Upload {
   pub readonly name: Text,
-  pub readonly file: Frozen<Layout>,
+  pub readonly layout: Frozen<Layout>,
   pub readonly received: Size,  // In bytes of the file.
   block: Int,                   // The block that the next byte belongs to.
 
@@ -26,59 +26,59 @@ pub type Upload {
 }
   claim @ring.size % sector_size == 0
   claim @given.size == @received
-    and @received <= @file.blocks.size
-    and 0 <= @block < @file.block_count
-  claim @written_sectors * sector_size <= @filled_bytes <= @file.sectors * sector_size
-  claim if @received == @file.blocks.size {
+    and @received <= @layout.blocks.size
+    and 0 <= @block < @layout.block_count
+  claim @written_sectors * sector_size <= @filled_bytes <= @layout.sectors * sector_size
+  claim if @received == @layout.blocks.size {
     @filled_bytes % sector_size == 0
   } else {
-    @file.blocks.start(@block) <= @received <= @file.blocks.start(@block + 1)
+    @layout.blocks.start(@block) <= @received <= @layout.blocks.start(@block + 1)
       and @filled_bytes
-        == @block * @file.block_sectors * sector_size + @received - @file.blocks.start(@block)
+        == @block * @layout.block_sectors * sector_size + @received - @layout.blocks.start(@block)
   }
 
-  claim are_in_ring(@file, @given, @ring, @written_sectors * sector_size, @filled_bytes)
+  claim are_in_ring(@layout, @given, @ring, @written_sectors * sector_size, @filled_bytes)
 
   // It holds just the bytes that it has taken and their padding, up to the ring's size.
   claim @ring.bytes.size == min(@filled_bytes, @ring.size)
 
 // Each byte is before `filled`, and those from `written` on are in the ring.
-spec fn are_in_ring(file: Layout, bytes: [u8], ring: Ring, written: Int, filled: Int) -> Bool {
+spec fn are_in_ring(layout: Layout, bytes: [u8], ring: Ring, written: Int, filled: Int) -> Bool {
   every offset, byte in bytes {
-    at = position(file, offset)
+    at = position(layout, offset)
     0 <= at < filled and at < written + ring.size and (at < written or ring.slot(at) == byte)
   }
 }
 
 // Each byte that has left the ring is in its place on the platter.
 pub spec fn Upload.is_saved_on(self, platter: Platter) -> Bool {
-  @is_saved_in(stored(@file, platter))
+  @is_saved_in(stored(@layout, platter))
 }
 
 spec fn Upload.is_saved_in(self, contents: [u8]) -> Bool {
   opaque
 
   every offset, byte in @given {
-    position(@file, offset) >= @written_sectors * sector_size or contents.get(offset) == byte
+    position(@layout, offset) >= @written_sectors * sector_size or contents.get(offset) == byte
   }
 }
 
 // The same upload, however much of it has been written out.
 pub spec fn Upload.is_same_as(self, other: Upload) -> Bool {
-  @name == other.name and identical(@file, other.file) and @given == other.given
+  @name == other.name and identical(@layout, other.layout) and @given == other.given
 }
 
-pub fn Upload.new(take name: Text, take file: Frozen<Layout>, buffer_size: Int) -> Upload {
+pub fn Upload.new(take name: Text, take layout: Frozen<Layout>, buffer_size: Int) -> Upload {
   require buffer_size >= 1
 
-  claim result.name == name and identical(result.file, file) and result.given.size == 0
+  claim result.name == name and identical(result.layout, layout) and result.given.size == 0
   claim every platter: Platter { result.is_saved_on(platter) }
   claim result.ring.size < buffer_size + sector_size
 
-  sectors = min(buffer_size.ceil_div(sector_size), file.sectors)
+  sectors = min(buffer_size.ceil_div(sector_size), layout.sectors)
   Upload {
     name,
-    file,
+    layout,
     received: 0,
     block: 0,
     filled_bytes: 0,
@@ -89,7 +89,7 @@ pub fn Upload.new(take name: Text, take file: Frozen<Layout>, buffer_size: Int) 
 }
 
 // How many of the file's bytes haven't been received.
-pub fn Upload.missing(self) -> Int { @file.blocks.size - @received }
+pub fn Upload.missing(self) -> Int { @layout.blocks.size - @received }
 
 pub fn Upload.is_complete(self) -> Bool {
   @missing() == 0 and @written_sectors * sector_size == @filled_bytes
@@ -113,7 +113,7 @@ pub fn Upload.receive(edit self, bytes: [u8]) -> Size {
 
   var taken: Size = 0
   while taken < bytes.size and @room() > 0 {
-    decreases @missing() + @file.block_count - @block
+    decreases @missing() + @layout.block_count - @block
 
     size = @receive_piece(bytes[taken..])
     taken += size
@@ -124,7 +124,7 @@ pub fn Upload.receive(edit self, bytes: [u8]) -> Size {
 
 spec fn Upload.has_received(self, before: Upload, bytes: [u8]) -> Bool {
   @name == before.name
-    and identical(@file, before.file)
+    and identical(@layout, before.layout)
     and @given == before.given + bytes
     and every platter: Platter {
       if before.is_saved_on(platter) { @is_saved_on(platter) }
@@ -139,8 +139,8 @@ fn Upload.receive_piece(edit self, bytes: [u8]) -> Size {
   claim result <= bytes.size and @has_received(old self, bytes[..result])
   claim result + @block > old @block
 
-  proof block_is_contiguous(@file, @block)
-  block_end = @file.blocks.start(@block + 1)
+  proof block_is_contiguous(@layout, @block)
+  block_end = @layout.blocks.start(@block + 1)
   room = min(@room(), @ring.size - @filled_bytes % @ring.size)
   size = min(min(bytes.size, block_end - @received), room)
   @ring.put(@filled_bytes, bytes[..size])
@@ -149,13 +149,13 @@ fn Upload.receive_piece(edit self, bytes: [u8]) -> Size {
   @filled_bytes += size
 
   // The new bytes fit in the room, so they've overwritten none that's still to be written.
-  prove are_in_ring(@file, @given, @ring, @written_sectors * sector_size, @filled_bytes)
+  prove are_in_ring(@layout, @given, @ring, @written_sectors * sector_size, @filled_bytes)
 
-  if @received == @file.blocks.size {
+  if @received == @layout.blocks.size {
     @filled_bytes = @filled_bytes.round_up(sector_size)
   } else if @received == block_end {
     @block += 1
-    @filled_bytes = @block * @file.block_sectors * sector_size
+    @filled_bytes = @block * @layout.block_sectors * sector_size
   }
 
   @ring.reach(@filled_bytes)  // Any padding is written from the ring too.
@@ -164,7 +164,7 @@ fn Upload.receive_piece(edit self, bytes: [u8]) -> Size {
 
 // Writes what's waiting, but starts no write that could end after the deadline.
 pub fn Upload.flush(edit self, edit disk: Disk, deadline: Int) {
-  proved require @file.suits(disk.timing), max(deadline, disk.clock) <= end_of_time
+  proved require @layout.suits(disk.timing), max(deadline, disk.clock) <= end_of_time
 
   claim disk.has_only_written(old disk) and disk.clock <= max(deadline, old disk.clock)
   claim @has_flushed(old self, old disk.platter, disk.platter)
@@ -185,9 +185,9 @@ pub fn Upload.flush(edit self, edit disk: Disk, deadline: Int) {
     invariant @has_flushed(old self, old disk.platter, disk.platter)
     invariant ((old self).is_waiting() and @written_sectors > old @written_sectors)
       or (disk.clock == old disk.clock and identical(self, old self))
-    decreases @file.sectors - @written_sectors
+    decreases @layout.sectors - @written_sectors
 
-    run = @file.rest_of_run(@written_sectors)
+    run = @layout.rest_of_run(@written_sectors)
     wanted = Span { ..run, count: min(run.count, @sectors_in_a_row()) }
     span = part_in_time(disk, wanted, deadline) else return
     @write_out(edit disk, span)
@@ -197,7 +197,7 @@ pub fn Upload.flush(edit self, edit disk: Disk, deadline: Int) {
 // It has lost none of its bytes, and has changed no other file's.
 pub spec fn Upload.has_flushed(self, was: Upload, before: Platter, after: Platter) -> Bool {
   @is_same_as(was)
-    and differ_only_in(@file, before, after)
+    and differ_only_in(@layout, before, after)
     and (not was.is_saved_on(before) or @is_saved_on(after))
 }
 
@@ -211,7 +211,7 @@ fn Upload.sectors_in_a_row(self) -> Int {
 }
 
 fn Upload.write_out(edit self, edit disk: Disk, span: Span) {
-  proved require @file.holds(@written_sectors, span), span.count <= @sectors_in_a_row()
+  proved require @layout.holds(@written_sectors, span), span.count <= @sectors_in_a_row()
   proved require disk.can_transfer(span)
 
   claim disk.has_only_written(old disk) and disk.has_passed(old disk, span)
@@ -224,7 +224,7 @@ fn Upload.write_out(edit self, edit disk: Disk, span: Span) {
   prove every each in start..start + bytes.size { @ring.slot(each) == bytes[each - start] }
 
   disk.write(span, bytes)
-  proof write_lands(@file, @written_sectors, span, bytes, old disk.platter, disk.platter)
+  proof write_lands(@layout, @written_sectors, span, bytes, old disk.platter, disk.platter)
   @written_sectors += span.count
 }
 
@@ -260,6 +260,6 @@ fn is_in_time(disk: Disk, span: Span, deadline: Int) -> Bool {
 // Once an upload is complete, the file holds just the bytes that it was given.
 pub proof fn complete_is_stored(upload: Upload, platter: Platter) {
   claim if upload.is_complete() and upload.is_saved_on(platter) {
-    stored(upload.file, platter) == upload.given
+    stored(upload.layout, platter) == upload.given
   }
 }

@@ -11,8 +11,8 @@ fn start_upload(size: Int, rate: Int, buffer_size: Int) -> Upload {
   var space = FreeSpace.new(geometry.zones)
   _ = space.allocate(1, 2990, :outer, _ => true)
   blocks = Blocks { size, rate, round: 100_000 }
-  file = Layout.place(blocks, :outer, geometry.timing, geometry.zones[0], edit space)
-  Upload.new("film", Frozen.of(file), buffer_size)
+  layout = Layout.place(blocks, :outer, geometry.timing, geometry.zones[0], edit space)
+  Upload.new("film", Frozen.of(layout), buffer_size)
 }
 
 test "an upload takes no more than its buffer holds" {
@@ -43,9 +43,9 @@ test "each block reaches its place, however the bytes arrive" {
   }
 
   expect upload.is_complete()
-  var found = List<u8>(), buffer = List.filled(upload.file.block_sectors * 512, u8(0))
-  for block in 0..upload.file.block_count {
-    disk.read(upload.file.block_span(block), edit buffer)
+  var found = List<u8>(), buffer = List.filled(upload.layout.block_sectors * 512, u8(0))
+  for block in 0..upload.layout.block_count {
+    disk.read(upload.layout.block_span(block), edit buffer)
     due = min(size, ((block + 1) * rate).ceil_div(10))
     found.extend(buffer[..due - found.size])
   }

@@ -60,14 +60,14 @@ pub fn copy_in_background(edit uploads: [Upload], edit disk: Disk, leftover: Siz
 // Each upload has room of its own on this disk, and what it has written is still there.
 pub spec fn can_copy(uploads: [Upload], timing: Timing, platter: Platter) -> Bool {
   every i, upload in uploads {
-    upload.file.suits(timing)
+    upload.layout.suits(timing)
       and upload.is_saved_on(platter)
-      and every j, other in uploads { i == j or upload.file.is_apart(other.file) }
+      and every j, other in uploads { i == j or upload.layout.is_apart(other.layout) }
   }
 }
 
-pub spec fn is_apart_from(file: Layout, uploads: [Upload]) -> Bool {
-  every upload in uploads { file.is_apart(upload.file) }
+pub spec fn is_apart_from(layout: Layout, uploads: [Upload]) -> Bool {
+  every upload in uploads { layout.is_apart(upload.layout) }
 }
 
 // They're the same uploads in some order, what they've written is on the platter, and no other file
@@ -112,8 +112,8 @@ spec fn have_distinct_names(uploads: [Upload]) -> Bool {
 }
 
 spec fn have_spared_other_files(uploads: [Upload], before: Platter, after: Platter) -> Bool {
-  every file: Layout {
-    if is_apart_from(file, uploads) { stored(file, after) == stored(file, before) }
+  every layout: Layout {
+    if is_apart_from(layout, uploads) { stored(layout, after) == stored(layout, before) }
   }
 }
 
