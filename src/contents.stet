@@ -1,7 +1,8 @@
 // What a file holds on the disk, and how reading, writing and erasing bear on that. Apart from
 // `erase`, it's all for proofs.
 //
-// A byte has an `offset` in its file, and a `position` once each block is padded to whole sectors.
+// A byte has an `offset` in its file, and a `padded_offset` once each block is padded to whole
+// sectors.
 
 must only panic explicitly
 
@@ -17,13 +18,15 @@ pub spec fn stored(layout: Layout, platter: Platter) -> [u8] {
   opaque
 
   claim result.size == layout.blocks.size
-  claim every offset, byte in result { byte == byte_at(layout, platter, position(layout, offset)) }
+  claim every offset, byte in result {
+    byte == byte_at(layout, platter, padded_offset(layout, offset))
+  }
 
   range_list(0, layout.blocks.size)
-    .map(offset => byte_at(layout, platter, position(layout, offset)))
+    .map(offset => byte_at(layout, platter, padded_offset(layout, offset)))
 }
 
-pub spec fn position(layout: Layout, offset: Int) -> Int {
+pub spec fn padded_offset(layout: Layout, offset: Int) -> Int {
   opaque
 
   per_round = layout.blocks.round * layout.blocks.rate
@@ -92,7 +95,7 @@ pub proof fn block_is_contiguous(layout: Layout, block: Int) {
   claim 0 <= end - start <= layout.block_sectors * sector_size
   claim 0 <= block * layout.block_sectors <= layout.sectors - layout.block_sectors
   claim every offset in start..end {
-    position(layout, offset) == block * layout.block_sectors * sector_size + offset - start
+    padded_offset(layout, offset) == block * layout.block_sectors * sector_size + offset - start
   }
 
   every_block_fits(layout.blocks, block)
@@ -168,8 +171,8 @@ proof fn change_misses(layout: Layout, span: Span, before: Platter, after: Platt
   claim stored(layout, after) == stored(layout, before)
 
   prove every offset in 0..layout.blocks.size {
-    byte_at(layout, after, position(layout, offset))
-      == byte_at(layout, before, position(layout, offset))
+    byte_at(layout, after, padded_offset(layout, offset))
+      == byte_at(layout, before, padded_offset(layout, offset))
   }
 }
 

@@ -1,4 +1,4 @@
-// A ring buffer that only takes memory as it's filled. A position counts from the first byte that
+// A ring buffer that only takes memory as it's filled. An offset counts from the first byte that
 // was ever put in it.
 
 must only panic explicitly
@@ -20,7 +20,7 @@ pub fn Ring.new(size: Size) -> Ring {
   Ring { size, bytes: [] }
 }
 
-// Takes memory for the positions before `end`.
+// Takes memory for the offsets before `end`.
 pub fn Ring.reach(edit self, end: Size) {
   claim @bytes.size == max(old @bytes.size, min(end, @size))
   claim every at: Int { @slot(at) == (old self).slot(at) }

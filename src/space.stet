@@ -160,7 +160,7 @@ pub fn FreeSpace.allocate(
       }
     }
 
-    @reserve(sources[i], run.span)
+    @cut(sources[i], run.span)
   }
 
   runs
@@ -274,7 +274,7 @@ spec fn FreeSpace.can_cut(self, runs: [Run], sources: [Span], edge: Edge) -> Boo
 }
 
 // Removes a span that's at one end of a hole.
-fn FreeSpace.reserve(edit self, hole: Span, span: Span) {
+fn FreeSpace.cut(edit self, hole: Span, span: Span) {
   proved require @has_hole(hole), is_end_of(hole, span, :outer) or is_end_of(hole, span, :inner)
 
   claim @is_taken(span) and @sectors == old @sectors - span.count

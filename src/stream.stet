@@ -43,10 +43,11 @@ pub type Stream {
 
   // Unless buffering is owed, it has the block that plays next.
   claim if @playhead.is_buffered and @playhead.block < @layout.block_count {
-    is_buffered(@layout, @contents, @buffer, @half, @playhead.block)
+    is_in_half(@layout, @contents, @buffer, @half, @playhead.block)
   }
 
-spec fn is_buffered(layout: Layout, contents: [u8], buffer: [u8], half: Half, block: Int) -> Bool {
+// The block's bytes are in that half of the buffer.
+spec fn is_in_half(layout: Layout, contents: [u8], buffer: [u8], half: Half, block: Int) -> Bool {
   opaque
 
   0 <= block < layout.block_count and {
@@ -122,8 +123,8 @@ pub fn Stream.load(edit self, edit disk: Disk) {
 
   // The block that was read before it may still be playing, and stays in the buffer.
   claim every block: Int {
-    if is_buffered(@layout, @contents, old @buffer, old @half, block) {
-      is_buffered(@layout, @contents, @buffer, old @half, block)
+    if is_in_half(@layout, @contents, old @buffer, old @half, block) {
+      is_in_half(@layout, @contents, @buffer, old @half, block)
     }
   }
 
@@ -134,7 +135,7 @@ pub fn Stream.load(edit self, edit disk: Disk) {
     at = @half_start()
     size = @buffer.size / 2
     disk.read(@next, edit @buffer[at..at + size])
-    prove is_buffered(@layout, @contents, @buffer, @half, @playhead.block)
+    prove is_in_half(@layout, @contents, @buffer, @half, @playhead.block)
   }
 
   @playhead.is_buffered = true

@@ -3,7 +3,9 @@
 
 must only panic explicitly
 
-import ./contents { block_is_contiguous, byte_at, differ_only_in, position, stored, write_lands }
+import ./contents {
+  block_is_contiguous, byte_at, differ_only_in, padded_offset, stored, write_lands,
+}
 import ./disk { Disk, end_of_time }
 import ./geometry { Count, Span, sector_size }
 import ./layout { Layout }
@@ -45,7 +47,7 @@ pub type Upload {
 // Each byte is before `filled`, and those from `written` on are in the ring.
 spec fn are_in_ring(layout: Layout, bytes: [u8], ring: Ring, written: Int, filled: Int) -> Bool {
   every offset, byte in bytes {
-    at = position(layout, offset)
+    at = padded_offset(layout, offset)
     0 <= at < filled and at < written + ring.size and (at < written or ring.slot(at) == byte)
   }
 }
@@ -59,7 +61,7 @@ spec fn Upload.is_saved_in(self, contents: [u8]) -> Bool {
   opaque
 
   every offset, byte in @given {
-    position(@layout, offset) >= @written_sectors * sector_size or contents.get(offset) == byte
+    padded_offset(@layout, offset) >= @written_sectors * sector_size or contents.get(offset) == byte
   }
 }
 
