@@ -1,11 +1,11 @@
 // A ring buffer that only takes memory as it's filled. An offset counts from the first byte that
-// was ever put in it.
+// was ever put in it, and only this module works out where one wraps.
 
 must only panic explicitly
 
 pub type Ring {
   pub readonly size: Size,
-  pub readonly bytes: List<u8>,  // The part that has been reached.
+  bytes: List<u8>,  // The part that has been reached.
 } where size > 0 and bytes.size <= size
 
 pub spec fn Ring.slot(self, at: Int) -> u8 {
@@ -14,11 +14,17 @@ pub spec fn Ring.slot(self, at: Int) -> u8 {
   if at >= 0 { @bytes.get(at % @size) else 0 } else { 0 }
 }
 
+// How many bytes it has taken memory for.
+pub spec fn Ring.held(self) -> Int { @bytes.size }
+
 pub fn Ring.new(size: Size) -> Ring {
   require size > 0
 
   Ring { size, bytes: [] }
 }
+
+// The most bytes from `start` on that one `put` or `get` can cover.
+pub fn Ring.before_wrap(self, start: Size) -> Size { @size - start % @size }
 
 // Takes memory for the offsets before `end`.
 pub fn Ring.reach(edit self, end: Size) {
@@ -31,7 +37,7 @@ pub fn Ring.reach(edit self, end: Size) {
 }
 
 pub fn Ring.put(edit self, start: Size, bytes: [u8]) {
-  require start % @size + bytes.size <= @size
+  require bytes.size <= @before_wrap(start)
 
   claim @bytes.size == max(old @bytes.size, start % @size + bytes.size)
   claim every at in max(0, start + bytes.size - @size)..start + bytes.size {
@@ -41,4 +47,14 @@ pub fn Ring.put(edit self, start: Size, bytes: [u8]) {
   first = start % @size
   @reach(first + bytes.size)
   @bytes[first..][..bytes.size].copy_from(bytes)
+}
+
+// The bytes from `start` on, which have to have been reached.
+pub fn Ring.get(self, start: Size, count: Size) -> [u8] {
+  proved require count <= @before_wrap(start), min(start + count, @size) <= @held()
+
+  claim result.size == count
+  claim every at in start..start + count { @slot(at) == result[at - start] }
+
+  @bytes[start % @size..][..count]
 }

@@ -3,9 +3,7 @@
 
 must only panic explicitly
 
-import ./contents {
-  block_is_contiguous, byte_at, differ_only_in, padded_offset, stored, write_lands,
-}
+import ./contents { block_is_contiguous, differ_only_in, padded_offset, stored, write_lands }
 import ./disk { Disk, end_of_time }
 import ./geometry { Count, Span, sector_size }
 import ./layout { Layout }
@@ -42,7 +40,7 @@ pub type Upload {
   claim are_in_ring(@layout, @given, @ring, @written_sectors * sector_size, @filled_bytes)
 
   // It holds just the bytes that it has taken and their padding, up to the ring's size.
-  claim @ring.bytes.size == min(@filled_bytes, @ring.size)
+  claim @ring.held() == min(@filled_bytes, @ring.size)
 
 // Each byte is before `filled`, and those from `written` on are in the ring.
 spec fn are_in_ring(layout: Layout, bytes: [u8], ring: Ring, written: Int, filled: Int) -> Bool {
@@ -143,7 +141,7 @@ fn Upload.receive_piece(edit self, bytes: [u8]) -> Size {
 
   proof block_is_contiguous(@layout, @block)
   block_end = @layout.blocks.start(@block + 1)
-  room = min(@room(), @ring.size - @filled_bytes % @ring.size)
+  room = min(@room(), @ring.before_wrap(@filled_bytes))
   size = min(min(bytes.size, block_end - @received), room)
   @ring.put(@filled_bytes, bytes[..size])
   @given = proof_only(@given + bytes[..size])
@@ -205,11 +203,8 @@ pub spec fn Upload.has_flushed(self, was: Upload, before: Platter, after: Platte
 
 // How many sectors are waiting before the ring's end.
 fn Upload.sectors_in_a_row(self) -> Int {
-  ring_sectors = @ring.size / sector_size
-  min(
-    @filled_bytes / sector_size - @written_sectors,
-    ring_sectors - @written_sectors % ring_sectors,
-  )
+  start = @written_sectors * sector_size
+  min(@filled_bytes - start, @ring.before_wrap(start)) / sector_size
 }
 
 fn Upload.write_out(edit self, edit disk: Disk, span: Span) {
@@ -220,11 +215,7 @@ fn Upload.write_out(edit self, edit disk: Disk, span: Span) {
   claim @has_flushed(old self, old disk.platter, disk.platter)
   claim @written_sectors > old @written_sectors
 
-  spec start = @written_sectors * sector_size
-  at = @written_sectors % (@ring.size / sector_size) * sector_size
-  bytes = @ring.bytes[at..][..span.count * sector_size]
-  prove every each in start..start + bytes.size { @ring.slot(each) == bytes[each - start] }
-
+  bytes = @ring.get(@written_sectors * sector_size, span.count * sector_size)
   disk.write(span, bytes)
   proof write_lands(@layout, @written_sectors, span, bytes, old disk.platter, disk.platter)
   @written_sectors += span.count
