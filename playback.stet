@@ -258,11 +258,11 @@ pub fn Volume.new(model: DiskModel, settings: Settings = Settings {}) -> Volume 
   round = RoundLength.of(settings.round.micros()) else fail :bad_round
   timing = shape.timing
 
-  // One sector needs no track switch. Saying so keeps the search short in an importer's release.
+  // Release hint (slow/release.sh): one sector needs no track switch.
   prove timing.share(shape.zones[0], 1)
     == timing.settle + timing.rotation + timing.rotation.ceil_div(shape.zones[0].sectors_per_track)
 
-  // It's the data sheet's outermost zone.
+  // Release hint (slow/release.sh): it's the data sheet's outermost zone.
   prove timing.rotation == turn
     and shape.zones[0].sectors_per_track == model.zones[0].sectors_per_track
 
@@ -396,7 +396,7 @@ pub fn Volume.write(edit self, id: UploadId, bytes: [u8]) -> Size fails FileErro
   taken = upload.receive(bytes)
   file.given = proof_only(upload.given)
 
-  // Without this, the search is long enough that it could run out in an importer's release.
+  // Release hint (slow/release.sh): the files that are playing are still ready.
   prove every each in @scheduler.streams { has_ready(@files, each.layout) } by {
     stays_ready(old @files, @files, name, each.layout)
   }

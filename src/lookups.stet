@@ -16,8 +16,12 @@ spec fn Volume.is_canceled(self, id: UploadId) -> Bool {
 fn Volume.layouts_of(self, film: Str, tracks: [Str]) -> List<Frozen<Layout>> fails Refusal {
   claim succeeds == (@is_ready(film) and every name in tracks { @is_ready(name) })
   claim if succeeds { @are_layouts_of(result, film, tracks) }
-  claim if fails { (fails :not_found(_)) or (fails :still_uploading(_)) }
   claim if fails :not_found(name) { (name == film or tracks.has(name)) and not @files.has(name) }
+
+  // Release hint (slow/release.sh): `play`'s other refusals don't come from here.
+  claim if fails { (fails :not_found(_)) or (fails :still_uploading(_)) }
+
+  // Release hint (slow/release.sh): this refusal gives a true reason too.
   claim if fails :still_uploading(name) {
     (name == film or tracks.has(name)) and @files.has(name) and not @is_ready(name)
   }

@@ -131,14 +131,14 @@ fn send_to_back(edit uploads: [Upload], at: Size) {
   claim if have_distinct_names(old uploads) { have_distinct_names(uploads) }
 
   uploads[at..].rotate_left(1)
-
-  // This says where each one went. Without it, the search can run out in an importer's release.
   spec last = uploads.size - 1
+
+  // Release hint (slow/release.sh): where each one went.
   prove every i, before in old uploads {
     identical(before, uploads[if i < at { i } else if i == at { last } else { i - 1 }])
   }
 
-  // And this says where each one came from.
+  // Release hint (slow/release.sh): where each one came from.
   prove every i, after in uploads {
     identical(after, (old uploads)[if i < at { i } else if i == last { at } else { i + 1 }])
   }
