@@ -17,10 +17,8 @@ None.
 11. A program that uses the package as README.md shows can be released.
 
 ## Other rules
-- The disk and its list of files don't outlast the program.
 - A file's size and rate are fixed when it's created, and it has at least one byte. A name is any text, and is compared exactly.
 - Every block of a file takes the same room on the disk, including a short last one. That's at least a sector, so in rounds of 500ms, 100 kB of captions at 20 bytes a second take 5.12 MB.
-- A file can't play until all of it is on the disk.
 - A round that plays no whole number of bytes is rounded so that the stream is less than a byte ahead.
 - A file that's slower than a byte a round lasts for its size over its rate, rounded up to whole rounds, so some of its blocks are empty.
 - A playback's length is its longest file's, at a round for each block. Its position is the time at which its next blocks start, and a file that has ended by then is handed nothing.
@@ -32,5 +30,4 @@ None.
 - A round's deliveries come in no particular order.
 - Uploads are the only background copying. They're a queue, and the first one that writes anything in a round goes to the back. So no turn is spent on a file that has no bytes waiting, or on a round that has no time left over.
 - A removed file's memory is free for the next file, wherever that goes. It's kept in pages of 4 KiB, so a page that it shares with another file is freed with that one.
-- So that the arithmetic fits in 64 bits, a disk has at most 512 TiB in 512-byte sectors, each of its times is at most a second, and a round is from 1ms to an hour. No zone may have longer tracks than the one outside it.
 - A `Duration` holds at most 36,000 years, so that's the longest position or length that can be given or reported.
