@@ -2,10 +2,10 @@
 # Releases programs that use the package, from a new project that adds it as README.md says. That
 # takes several minutes, so the gate doesn't run this. Run it after a change to the code or a claim.
 #
-# `stet add` leaves proofs/found behind, so a user's release searches for each proof again, and fails
-# if a search runs out. A step or a claim that's marked "Release hint" is only there to keep such a
-# search short. The gate passes without it, so don't delete it, or its comment, which is what stops
-# `stet prove --prune` from deleting a step.
+# `stet add` leaves proofs/found behind, so a user's release searches for each proof again, and
+# fails if a search runs out. A step or a claim that's marked "Release hint" is only there to keep
+# such a search short. The gate passes without it, so don't delete it. Keep its comment too, which
+# stops `stet prove --prune` from deleting a step.
 set -eu
 
 package=$(cd "$(dirname "$0")/.." && pwd)
