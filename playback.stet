@@ -19,7 +19,7 @@ import ./src/catalog {
   plays_an_upload, ready_plays_an_upload, stays_ready,
 }
 import ./src/disk { Disk }
-import ./src/geometry { Geometry, Timing, sector_size }
+import ./src/geometry { Geometry, sector_size }
 import ./src/layout { Layout, can_feed, has_room, most_blocks }
 import ./src/playhead { Playhead, block_at, is_block_at }
 import ./src/scheduler { Scheduler }

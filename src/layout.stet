@@ -3,7 +3,7 @@
 must only panic explicitly
 
 import ./blocks { Blocks, RoundLength }
-import ./geometry { Count, Span, Timing, Zone, max_sectors, sector_size }
+import ./geometry { Count, Span, Timing, Zone, sector_size }
 import ./space { Edge, FreeSpace, Run, hold_blocks }
 
 pub type Layout {

@@ -8,7 +8,6 @@ import ./contents { differ_only_in, stored }
 import ./disk { Disk, Pace, end_of_time }
 import ./geometry { Timing }
 import ./layout { Layout }
-import ./platter { Platter }
 import ./playhead { Playhead }
 import ./serving {
   are_distinct, are_in_step, are_served, have_moved_on, is_paid_for, move_on, no_time_has_passed,

@@ -1,6 +1,6 @@
 // A playback's controls, on the desktop disk with its default rounds of 500ms.
 
-import playback { Busy, Playback, Volume }
+import playback { Busy, Playback }
 import ../src/samples { contents }
 import ./helpers { Block, run, stocked_volume, store }
 
